@@ -1,0 +1,40 @@
+// A slow and obvious version of the spec. It sees the whole recording at once, as a list that says
+// which frames have sound, and shares no code with the program.
+
+pub type SmallMinimum = Int where 1 <= it <= 12
+pub type RunLength = Int where 0 <= it <= 15
+
+// Lengths of silence and of sound, in turn. These give long runs, which random Bools seldom do.
+pub type Runs = List<RunLength> where it.size <= 12
+
+pub fn expand(runs: [RunLength]) -> List<Bool> {
+  var loud = List<Bool>()
+  for i, length in runs { loud.grow_by(length, i % 2 == 1) }
+  loud
+}
+
+// Reads a picture such as "##..#", in which a dot is a silent frame.
+pub fn drawn(picture: Str) -> List<Bool> { picture.bytes.map(c => c != '.') }
+
+// Returns the positions of the frames that aren't in a silence of at least the minimum.
+pub fn kept_frames(loud: [Bool], minimum: Int) -> List<Int> {
+  List.filled_by(loud.size, at => at).filter(at => {
+    if loud[at] { return true }
+    var start = at, end = at
+    while start > 0 and not loud[start - 1] { start -= 1 }
+    while end < loud.size and not loud[end] { end += 1 }
+    end - start < minimum
+  })
+}
+
+// Returns (source start, output start, length) for each run of kept frames.
+pub fn takes(loud: [Bool], minimum: Int) -> List<(Int, Int, Int)> {
+  kept = kept_frames(loud, minimum)
+  var found = List<(Int, Int, Int)>()
+  for i, at in kept {
+    if i == 0 or kept[i - 1] != at - 1 { found.push((at, i, 0)) }
+    found[found.size - 1].2 += 1
+  }
+
+  found
+}

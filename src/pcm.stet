@@ -1,0 +1,104 @@
+// Raw sample formats, and the search for samples that are above a threshold.
+
+// Each is little-endian. Full scale is the magnitude of 0 dBFS.
+pub table Encoding | sample_bytes: Size | full_scale: F64 {
+  s16              | 2                  | 32_768.0
+  s24              | 3                  | 8_388_608.0
+  s32              | 4                  | 2_147_483_648.0
+  f32              | 4                  | 1.0
+}
+
+pub type Decibels = F64 where it <= 0.0, "has to be 0 or less, as in -60"
+
+// Tells sound from silence. A sample is loud if its magnitude is above the ceiling.
+pub type Gate { encoding: Encoding, ceiling: u32 }
+
+// The samples in a group are tested together, with vector instructions.
+const group_samples = 64
+
+pub fn Gate.new(encoding: Encoding, threshold: Decibels) -> Gate {
+  level = encoding.full_scale * F64(10).pow(threshold / 20.0)
+  ceiling = match encoding {
+    :s16 | :s24 | :s32 => u32(level.floor().to_int() else panic("a level is at most full scale"))
+    :f32 => F32(level).bits()
+  }
+
+  Gate { encoding, ceiling }
+}
+
+// Returns the offset in bytes of the first loud sample.
+pub simd fn Gate.first_loud(self, samples: [u8]) -> Size? {
+  match @encoding {
+    :s16 => search_forward(samples, :s16, @ceiling)
+    :s24 => search_forward(samples, :s24, @ceiling)
+    :s32 => search_forward(samples, :s32, @ceiling)
+    :f32 => search_forward(samples, :f32, @ceiling)
+  }
+}
+
+// Returns the offset in bytes of the last loud sample.
+pub simd fn Gate.last_loud(self, samples: [u8]) -> Size? {
+  match @encoding {
+    :s16 => search_backward(samples, :s16, @ceiling)
+    :s24 => search_backward(samples, :s24, @ceiling)
+    :s32 => search_backward(samples, :s32, @ceiling)
+    :f32 => search_backward(samples, :f32, @ceiling)
+  }
+}
+
+// The searches are given their encoding as a literal, so that each gets a loop of its own.
+inline fn search_forward(samples: [u8], encoding: Encoding, ceiling: u32) -> Size? {
+  width = encoding.sample_bytes
+  group = group_samples * width
+  var at: Size = 0
+  while at + group <= samples.size and is_quiet_group(samples[at..at + group], encoding, ceiling) {
+    at += group
+  }
+
+  while at + width <= samples.size {
+    if magnitude(samples, at, encoding) > ceiling { return at }
+    at += width
+  }
+
+  none
+}
+
+inline fn search_backward(samples: [u8], encoding: Encoding, ceiling: u32) -> Size? {
+  width = encoding.sample_bytes
+  group = group_samples * width
+  var end = samples.size
+  while end >= group and is_quiet_group(samples[end - group..end], encoding, ceiling) {
+    end -= group
+  }
+
+  while end >= width {
+    end -= width
+    if magnitude(samples, end, encoding) > ceiling { return end }
+  }
+
+  none
+}
+
+inline fn is_quiet_group(group: [u8], encoding: Encoding, ceiling: u32) -> Bool {
+  require group.size == group_samples * encoding.sample_bytes
+
+  var peak: u32 = 0
+  for k in 0..group_samples {
+    peak = max(peak, magnitude(group, k * encoding.sample_bytes, encoding))
+  }
+
+  peak <= ceiling
+}
+
+// A float's magnitude is its bits without the sign. Those are ordered as the floats are, with NaN
+// above them all, so a damaged sample is kept.
+inline fn magnitude(samples: [u8], at: Size, encoding: Encoding) -> u32 {
+  require at + encoding.sample_bytes <= samples.size
+
+  match encoding {
+    :s16 => i16.wrap(samples.load_le16(at)).abs()
+    :s24 => (i32(i8.wrap(samples[at + 2])) * 65_536 + i32(samples.load_le16(at))).abs()
+    :s32 => i32.wrap(samples.load_le32(at)).abs()
+    :f32 => samples.load_le32(at) & 0x7fff_ffff
+  }
+}

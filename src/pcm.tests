@@ -1,0 +1,60 @@
+// Encodes a fraction of full scale.
+fn encode(level: F64, encoding: Encoding) -> List<u8> {
+  if encoding is :f32 { return copy F32(level).bits().le_bytes()[..] }
+  bits = 8 * encoding.sample_bytes
+  value = (level * F64(1 << (bits - 1))).to_int() else panic("the level is finite")
+  List.filled_by(encoding.sample_bytes, i => u8.wrap(value >> (8 * i)))
+}
+
+fn is_loud(sample: [u8], encoding: Encoding, threshold: Decibels) -> Bool {
+  gate = Gate(encoding, threshold)
+  alone = gate.first_loud(sample) is not none
+
+  // The vector code has to agree.
+  many = List.filled(group_samples, copy sample).flatten()
+  expect (gate.first_loud(many) is not none) == alone
+  expect (gate.last_loud(many) is not none) == alone
+  alone
+}
+
+test "a sample at the threshold is silent, and the next one up is loud" {
+  // These are a thousandth of full scale, rounded down.
+  (encoding, ceiling) = each((Encoding.s16, 32), (Encoding.s24, 8388), (Encoding.s32, 2_147_483))
+  (sign, excess) = (each(1, -1), each(0, 1))
+  sample = u32.wrap(sign * (ceiling + excess)).le_bytes()
+  expect is_loud(sample[..encoding.sample_bytes], encoding, -60.0) == (excess == 1)
+}
+
+test "at 0 dB even the lowest sample is silent" {
+  encoding = each(Encoding.all)
+  expect not is_loud(encode(-1.0, encoding), encoding, 0.0)
+}
+
+test "at a very low threshold only zero is silent" {
+  encoding = each(Encoding.all)
+  expect not is_loud(encode(each(0.0, -0.0), encoding), encoding, -1000.0)
+  expect is_loud(u32(1).le_bytes()[..encoding.sample_bytes], encoding, -1000.0)
+}
+
+test "a float that's over full scale or isn't a number is loud" {
+  bits: u32 = each(0x3f80_0001, 0x7f80_0000, 0xff80_0000, 0x7fc0_0000, 0xffff_ffff)
+  expect is_loud(bits.le_bytes(), :f32, 0.0)
+}
+
+test "the searches find the first and last clicks in hiss" (
+  encoding: Encoding,
+  length: u8,
+  clicks: List<u8>,
+) {
+  loud = List.filled_by(length, at => clicks.has(u8(at)))
+  var samples = List<u8>()
+  for at, is_click in loud {
+    sign = if at % 3 == 0 { -1.0 } else { 1.0 }
+    samples.append(encode(sign * (if is_click { 0.0011 } else { 0.0009 }), encoding))
+  }
+
+  gate = Gate(encoding, -60.0)
+  expect gate.first_loud(samples) == loud.find(true).map(at => at * encoding.sample_bytes)
+  expect gate.last_loud(samples)
+    == loud.find_last_where(is_click => is_click).map(at => at * encoding.sample_bytes)
+}

@@ -28,13 +28,32 @@ pub fn kept_frames(loud: [Bool], minimum: Int) -> List<Int> {
 }
 
 // Returns (source start, output start, length) for each run of kept frames.
-pub fn takes(loud: [Bool], minimum: Int) -> List<(Int, Int, Int)> {
+pub fn takes(loud: [Bool], minimum: Int) -> List<(Size, Size, Size)> {
   kept = kept_frames(loud, minimum)
-  var found = List<(Int, Int, Int)>()
+  var found = List<(Size, Size, Size)>()
   for i, at in kept {
     if i == 0 or kept[i - 1] != at - 1 { found.push((at, i, 0)) }
     found[found.size - 1].2 += 1
   }
 
   found
+}
+
+// Returns a frame of 16-bit stereo, which is loud in just one channel or in neither. Its hiss tells
+// it from the frames around it, so that a frame in the wrong place is noticed.
+fn frame(at: Int, is_loud: Bool) -> List<u8> {
+  var samples = [at % 61 - 30, at / 61 % 61 - 30]
+  if is_loud {
+    samples[at % 2] += if at % 3 == 0 { 1000 } else { -1000 }
+  }
+
+  samples.flat_map(sample => copy u16.wrap(sample).le_bytes()[..])
+}
+
+pub fn recording(loud: [Bool]) -> List<u8> {
+  List.filled_by(loud.size, at => frame(at, loud[at])).flatten()
+}
+
+pub fn condensed(loud: [Bool], minimum: Int) -> List<u8> {
+  kept_frames(loud, minimum).flat_map(at => frame(at, loud[at]))
 }

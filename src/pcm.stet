@@ -8,6 +8,9 @@ pub table Encoding | sample_bytes: Size | full_scale: F64 {
   f32              | 4                  | 1.0
 }
 
+// This has the range that a WAV header allows.
+pub type Channels = Int where 1 <= it <= 65_535
+
 pub type Decibels = F64 where it <= 0.0, "has to be 0 or less, as in -60"
 
 // Tells sound from silence. A sample is loud if its magnitude is above the ceiling.

@@ -1,0 +1,120 @@
+// A worker's two steps on a block of frames. It scans the block knowing nothing of the others, and
+// places it once it has the tally of all that came before.
+import ./pcm { Channels, Decibels, Encoding, Gate }
+import ./tally { Minimum, Summary, Take, Tally, is_long }
+
+// What to cut. A frame has a sample for each channel, and is silent if all of them are.
+pub type Rule { gate: Gate, pub readonly frame_bytes: Size, pub readonly minimum: Minimum }
+  where frame_bytes >= 1
+
+// The frames from `start` up to `end`, counted from the start of a block.
+pub data Span { start: Size, end: Size } where start <= end
+
+// Each of `sounds` begins and ends with a loud frame, and a long silence separates it from the
+// next.
+pub type Scan { frames: Size, sounds: List<Span> }
+
+// `spans` go side by side in the output, from frame `at`. `ended_takes` are those whose successor
+// begins in this block.
+pub data Placement { at: Size, spans: List<Span>, ended_takes: List<Take> }
+
+pub fn Rule.new(
+  encoding: Encoding,
+  channels: Channels,
+  threshold: Decibels,
+  minimum: Minimum,
+) -> Rule {
+  Rule { gate: Gate(encoding, threshold), frame_bytes: encoding.sample_bytes * channels, minimum }
+}
+
+pub fn Rule.scan(self, samples: [u8]) -> Scan {
+  require samples.size % @frame_bytes == 0
+
+  frames = samples.size / @frame_bytes
+  var sounds = List<Span>(), seen: Size = 0
+  while @first_loud(samples, Span { start: seen, end: frames }) is some(start) {
+    // A sound goes on if any frame within the minimum of its end is loud. Searching back from the
+    // furthest such frame steps over music while testing very little of it.
+    var end: Size = start + 1
+    seen = end
+    loop {
+      unseen = Span { start: seen, end: end + min(@minimum, frames - end) }
+      seen = unseen.end
+      last = @last_loud(samples, unseen) else break
+      end = last + 1
+    }
+
+    sounds.push(Span { start, end })
+  }
+
+  Scan { frames, sounds }
+}
+
+fn Rule.first_loud(self, samples: [u8], within: Span) -> Size? {
+  within.start + (try @gate.first_loud(@bytes_of(samples, within))) / @frame_bytes
+}
+
+fn Rule.last_loud(self, samples: [u8], within: Span) -> Size? {
+  within.start + (try @gate.last_loud(@bytes_of(samples, within))) / @frame_bytes
+}
+
+fn Rule.bytes_of(self, samples: [u8], span: Span) -> [u8] {
+  samples[span.start * @frame_bytes..span.end * @frame_bytes]
+}
+
+pub fn Scan.summary(self, minimum: Minimum) -> Summary {
+  claim result.frames() == @frames
+
+  var summary = Summary {}, done: Size = 0
+  for sound in @sounds {
+    invariant summary.frames() == done
+
+    summary = summary.join(summary_through(done, sound), minimum)
+    done = sound.end
+  }
+
+  summary.join(Summary.silence(@frames - done), minimum)
+}
+
+// Summarizes the silence that begins at `start`, together with the sound that ends it.
+fn summary_through(start: Size, sound: Span) -> Summary {
+  Summary { ..Summary.sound(sound.end - sound.start), lead: sound.start - start }
+}
+
+// Decides what the block writes, and where.
+//
+// A silence that's still short at the end of the block may yet turn out long. Holding it back would
+// take memory as large as the minimum, or a second read, so it's written *provisionally*. If it's
+// cut after all, the next take is written over it.
+pub fn Scan.place(self, before: Tally, minimum: Minimum) -> Placement {
+  var spans = List<Span>(), ended_takes = List<Take>()
+  var so_far = before, done: Size = 0
+  for sound in @sounds {
+    is_cut = is_long(so_far.open_silence + sound.start - done, minimum)
+    if is_cut and so_far.last_take() is some(ended) { ended_takes.push(ended) }
+    spans.push(if is_cut { sound } else { Span { start: done, end: sound.end } })
+    so_far = so_far.after(summary_through(done, sound), minimum)
+    done = sound.end
+  }
+
+  if not is_long(so_far.open_silence + @frames - done, minimum) {
+    spans.push(Span { start: done, end: @frames })
+  }
+
+  // Unless the silence that leads into this block is cut, earlier blocks have written their part.
+  lead = @sounds.first()?.start else @frames
+  provisional = if is_long(before.open_silence + lead, minimum) { 0 } else { before.open_silence }
+  Placement { at: before.kept + provisional, spans, ended_takes }
+}
+
+// Moves the spans together at the front of the block, and returns their size in bytes.
+pub fn Rule.pack(self, edit samples: [u8], spans: [Span]) -> Size {
+  var packed: Size = 0
+  for span in spans {
+    (from, size) = (span.start * @frame_bytes, (span.end - span.start) * @frame_bytes)
+    if from != packed { samples.copy_items(from, packed, size) }
+    packed += size
+  }
+
+  packed
+}

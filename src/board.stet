@@ -1,0 +1,110 @@
+// Decoupled look-back (Merrill and Garland, 2016), on a board that all the workers share.
+//
+// A worker claims the next block, and publishes its summary as soon as it has one. It then walks
+// back, joining the summaries of earlier blocks until it meets a settled one, and settles its own.
+// So it waits for those blocks to be scanned, but never for their own look-backs.
+//
+// Blocks are claimed in order and a worker only waits for earlier ones, so the earliest unwritten
+// block can always go on.
+import tasks
+import ./tally { Minimum, Summary, Tally }
+
+// A settled block has the tally from the start of the recording to its own end.
+type Status = summarized(Summary) | settled(Tally)
+data Slot { block: Size, status: Status? = none, is_written: Bool = false }
+type Claim = block(Size) | all_claimed
+
+// A wait was cut short, by a signal or by another worker's failure.
+pub data Stopped {}
+
+// The slots are a ring, so the board's size doesn't depend on the recording's.
+//
+// A block is claimed only once the one `window` before it is written, and so settled. No look-back
+// passes that one. Up to `window` blocks are in hand at once, so twice that many slots are enough.
+pub port type Ring {
+  blocks: Size,
+  window: Size,
+  slots: List<Slot?>,
+  claimed: Size = 0,
+  written: Size = 0,  // Every block before this one has been written.
+  changed: tasks.Notify,
+} where window >= 1, slots.size == 2 * window
+
+pub locked port Board = Ring
+
+pub fn Ring.new(blocks: Size, window: Size) -> Ring {
+  Ring { blocks, window, slots: List.filled(2 * window, none), changed: tasks.Notify.new() }
+}
+
+// Returns the next block to work on, or none if they've all been claimed.
+pub fn claim_block() -> Size? {
+  match wait_for(() => Board.try_claim()) {
+    :block(block) => block
+    :all_claimed => none
+  }
+}
+
+// Settles a claimed block, and returns the tally of all the blocks before it.
+pub fn look_back(block: Size, summary: Summary, minimum: Minimum) -> Tally {
+  Board.publish(block, :summarized(summary))
+  var settled = Tally {}, between = Summary {}
+  for earlier in reverse 0..block {
+    match wait_for(() => Board.status(earlier)) {
+      :summarized(stretch) => between = stretch.join(between, minimum)
+      :settled(found) => {
+        settled = found
+        break
+      }
+    }
+  }
+
+  before = settled.after(between, minimum)
+  Board.publish(block, :settled(before.after(summary, minimum)))
+  before
+}
+
+// Waits until every block before this one has been written.
+pub fn wait_for_writes_before(block: Size) {
+  if not Board.notifier().wait_until(forever, () => Board.written_count() >= block) {
+    fail Stopped {}
+  }
+}
+
+pub fn finish_block(block: Size) { Board.mark_written(block) }
+
+fn wait_for<T: Owned>(poll: nonblocking fn() -> T?) -> T {
+  :ok(found) = Board.notifier().wait_for_item(poll) else fail Stopped {}
+  found
+}
+
+internal fn Ring.notifier(self) -> tasks.Notify { @changed }
+
+internal fn Ring.written_count(self) -> Size { @written }
+
+// Returns none while the window is full.
+internal fn Ring.try_claim(edit self) -> Claim? {
+  block = @claimed
+  if block == @blocks { return :all_claimed }
+  if block >= @written + @window { return none }
+  @slots[block % @slots.size] = Slot { block }
+  @claimed += 1
+  :block(block)
+}
+
+internal fn Ring.status(self, block: Size) -> Status? { @slot(block).status }
+
+internal fn Ring.publish(edit self, block: Size, status: Status) {
+  @slot(block).status = status
+  @changed.wake_all()
+}
+
+internal fn Ring.mark_written(edit self, block: Size) {
+  @slot(block).is_written = true
+  while @written < @claimed and @slot(@written).is_written { @written += 1 }
+  @changed.wake_all()
+}
+
+fn Ring.slot(self, block: Size) -> edit Slot {
+  if edit @slots[block % @slots.size] is some(slot) and slot.block == block { return slot }
+  panic("a block's slot isn't reused while a worker can reach it")
+}

@@ -1,0 +1,53 @@
+import cores
+
+const minimum = 7
+
+// The first silence crosses four blocks and is just long enough to cut. The second is one short.
+const summaries: List<Summary> = [
+  Summary.sound(2).join(Summary.silence(1), minimum),
+  Summary.silence(2),
+  Summary.silence(3),
+  Summary.silence(1).join(Summary.sound(5), minimum),
+  Summary.silence(4),
+  Summary.silence(2),
+  Summary.sound(3),
+]
+
+fn in_order(blocks: Size) -> Tally {
+  var so_far = Tally {}
+  for summary in summaries[..blocks] { so_far = so_far.after(summary, minimum) }
+  so_far
+}
+
+test "a look-back passes over blocks that haven't settled" with Board = Ring(7, 7) {
+  for block in 0..7 { expect claim_block() == block }
+  for block in 0..6 { Board.publish(block, :summarized(summaries[block])) }
+  settled = each(0..=6)
+  if settled > 0 { Board.publish(settled - 1, :settled(in_order(settled))) }
+
+  expect look_back(6, summaries[6], minimum)
+    == Tally { kept: 7, removed: 7, open_silence: 6, takes: 2, last_take_frames: 5 }
+  expect Board.status(6) == :settled(in_order(7))
+}
+
+test "a slow block stops the claims once the window is full" with Board = Ring(3, 2) {
+  expect claim_block() == 0 and claim_block() == 1
+  finish_block(1)
+  expect Board.try_claim() is none
+  finish_block(0)
+  expect Board.written_count() == 2
+  expect claim_block() == 2 and claim_block() is none
+}
+
+test "in any order of workers, each block gets the tally that one thread would" {
+  with Board = Ring(summaries.size, each(1, 2, 3)) {
+    simulate(only: [], () => cores.each(3, _ => {
+      while claim_block() is some(block) {
+        expect look_back(block, summaries[block], minimum) == in_order(block)
+        finish_block(block)
+      }
+    }))
+
+    expect Board.written_count() == summaries.size
+  }
+}

@@ -1,0 +1,65 @@
+// The take list is a table whose lines are all the same length. So a take's index says where its
+// line belongs in the file, and any worker can write it there.
+import ./tally { Take }
+import ./timecode { Rate }
+
+const headings = ["take", "source_start", "output_start", "frames", "source_time", "duration"]
+
+pub type Layout { rate: Rate, cell_width: Size }
+
+// Makes the columns wide enough for anything in a recording of this length.
+pub fn Layout.new(recording_frames: Size, rate: Rate) -> Layout {
+  var widest = max("{recording_frames}".size, timecode.format(recording_frames, rate).size)
+  for heading in headings { widest = max(widest, heading.size) }
+  Layout { rate, cell_width: widest + 1 }
+}
+
+// Returns the offset of a take's line, which is also the size of a list of that many takes.
+pub fn Layout.offset(self, index: Size) -> Size { (1 + index) * (headings.size * @cell_width + 1) }
+
+pub fn Layout.header(self) -> Text {
+  var text = ""
+  for heading in headings { @add_cell(edit text, heading) }
+  text + "\n"
+}
+
+pub fn Layout.lines(self, takes: [Take]) -> Text {
+  var text = ""
+  for row in takes {
+    for number in [row.index + 1, row.source_start, row.output_start, row.frames] {
+      @add_cell(edit text, "{number}")
+    }
+
+    for frames in [row.source_start, row.frames] {
+      @add_cell(edit text, timecode.format(frames, @rate))
+    }
+
+    text.push('\n')
+  }
+
+  text
+}
+
+fn Layout.add_cell(self, edit text: Text, cell: Str) {
+  require cell.size < @cell_width
+
+  for _ in cell.size..@cell_width { text.push(' ') }
+  text.add(cell)
+}
+
+test "a list, worked by hand" {
+  layout = Layout(480_000, 48_000)
+  first = Take { index: 0, source_start: 96_000, output_start: 0, frames: 12_000 }
+  expect layout.header()
+    == "         take source_start output_start       frames  source_time     duration\n"
+  expect layout.lines([first])
+    == "            1        96000            0        12000  0:00:02.000  0:00:00.250\n"
+}
+
+test "the largest values fit their columns" (frames: Size, rate: Rate) {
+  layout = Layout(frames, rate)
+  widest = Take { index: max(frames - 1, 0), source_start: frames, output_start: frames, frames }
+  expect layout.header().size == layout.offset(0)
+  expect layout.lines([widest]).size == layout.offset(1) - layout.offset(0)
+  expect layout.lines([widest]).words().count() == 6
+}

@@ -72,6 +72,14 @@ pub fn wait_for_writes_before(block: Size) {
 
 pub fn finish_block(block: Size) { Board.mark_written(block) }
 
+// Returns the tally of the whole recording, once every block has been written.
+pub fn final_tally() -> Tally {
+  blocks = Board.written_count()
+  if blocks == 0 { return Tally {} }
+  some(:settled(whole)) = Board.status(blocks - 1) else panic("a written block has settled")
+  whole
+}
+
 fn wait_for<T: Owned>(poll: nonblocking fn() -> T?) -> T {
   :ok(found) = Board.notifier().wait_for_item(poll) else fail Stopped {}
   found

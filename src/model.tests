@@ -57,3 +57,14 @@ pub fn recording(loud: [Bool]) -> List<u8> {
 pub fn condensed(loud: [Bool], minimum: Int) -> List<u8> {
   kept_frames(loud, minimum).flat_map(at => frame(at, loud[at]))
 }
+
+// Returns the take list of a recording that lasts under a second, at 1,000 frames a second.
+pub fn take_list(loud: [Bool], minimum: Int) -> Text {
+  var lines: List<Text> = ["take source_start output_start frames source_time duration"]
+  for i, (source, output, length) in takes(loud, minimum) {
+    times = "0:00:00.{source.zero_pad(3)} 0:00:00.{length.zero_pad(3)}"
+    lines.push("{i + 1} {source} {output} {length} {times}")
+  }
+
+  lines.map(line => line.words().map(word => word.pad_start(13)).join("") + "\n").join("")
+}

@@ -1,0 +1,59 @@
+import system { FakeDisk }
+import ./model { Runs, SmallMinimum, drawn }
+
+with Fs, Disk, FileInfo, FileControl = FakeDisk.new()
+
+type BlockFrames = Int where 1 <= it <= 20
+
+fn condense(loud: [Bool], minimum: SmallMinimum, block_frames: BlockFrames) -> Totals {
+  Fs.files["tape"] = model.recording(loud)
+  rule = Rule(:s16, 2, -60.0, minimum)
+  job = Job { frames: loud.size, rule, rate: 1000, block_frames, threads: 3 }
+  outputs = Outputs { audio: io.create_new("audio", none), takes: io.create_new("takes", none) }
+  run(job, io.open("tape"), outputs)
+}
+
+fn expect_model(loud: [Bool], minimum: SmallMinimum, totals: Totals) {
+  kept = model.kept_frames(loud, minimum).size
+  expect (totals.kept, totals.removed) == (kept, loud.size - kept)
+  expect io.read("audio") == model.condensed(loud, minimum)
+  expect io.read_text("takes") == model.take_list(loud, minimum)
+}
+
+test "in any order of workers, both files match the model" (
+  runs: Runs,
+  minimum: SmallMinimum,
+  block_frames: BlockFrames,
+) {
+  loud = model.expand(runs)
+  expect_model(loud, minimum, simulate(only: [], () => condense(loud, minimum, block_frames)))
+}
+
+test "a late write of provisional silence never erases music" {
+  loud = drawn(each("#....####", "....######", "#....#....#...#....", "#...........##"))
+  expect_model(loud, 4, simulate(only: [], () => condense(loud, 4, each(1, 2, 3))))
+}
+
+test "a failing disk stops every worker, or leaves the result right" {
+  loud = drawn("#.....##..#....#.")
+  totals = simulate(() => condense(loud, 4, 2)) catch _ { return }
+  expect_model(loud, 4, totals)
+}
+
+test "each sample is read once, even in a pause that crosses many blocks" {
+  loud = drawn("#.........#............#.")
+  _ = condense(loud, 10, 2)
+  var times_read = List.filled(4 * loud.size, 0)
+  for call in Disk.read_at_yielding.calls {
+    :ok(size) = call.result else panic("the disk has no faults")
+    for edit count in times_read[call.args.at..][..size] { count += 1 }
+  }
+
+  expect times_read.all(count => count == 1)
+  expect Disk.read_at never called
+}
+
+test "a recording that ends early is refused" {
+  Disk.read_at_yielding.answer_next(:ok(0))
+  expect condense(drawn("########"), 4, 2) fails io.Error { reason: :changed, .. }
+}

@@ -1,0 +1,103 @@
+// These tests run the real main on a simulated machine.
+import server/scenarios {
+  CommandResult, check_concurrent, read_file, read_file_bytes, run_command, write_file,
+}
+import ./model { drawn }
+
+const session = drawn("....##..#...###.....#.")
+
+// At this rate a frame lasts a millisecond.
+fn command(minimum: Int) -> Text { "tape out -r 1000 -m {minimum}ms -j 2 --block-frames 8" }
+
+fn with_tool(scene: fn()) {
+  tape = model.recording(session)
+  scenarios.run(main, autostart: false, files: [("tape", tape)], scene)
+}
+
+fn holds_result(minimum: Int) -> Bool {
+  read_file_bytes("out/condensed.raw") == model.condensed(session, minimum)
+    and read_file("out/takes.txt") == model.take_list(session, minimum)
+}
+
+fn refused(exit_code: u8, message: Str) -> CommandResult {
+  CommandResult { exit_code, stderr: "condense: {message}\n" }
+}
+
+test "it condenses a session, and reports the counts" with scenarios {
+  with_tool(() => {
+    stdout = """
+      read: 22 frames (0:00:00.022)
+      kept: 10 frames (0:00:00.010)
+      removed: 12 frames (0:00:00.012)
+      takes: 3
+
+      """
+    expect run_command(command(3)) == CommandResult { stdout }
+    expect holds_result(3)
+  })
+}
+
+test "the threshold decides what's silent" with scenarios {
+  with_tool(() => {
+    expect run_command("{command(3)} -t -20").stdout.contains("kept: 0 frames")
+    expect run_command("{command(3)} -t -90").stdout.contains("kept: 22 frames")
+  })
+}
+
+test "an empty recording has no takes" with scenarios {
+  with_tool(() => {
+    write_file("empty", "")
+    expect run_command("empty out").stdout.ends_with("takes: 0\n")
+    expect read_file("out/condensed.raw") == ""
+    expect read_file("out/takes.txt") == model.take_list([], 1)
+  })
+}
+
+test "an option that's out of range is refused" with scenarios {
+  with_tool(() => {
+    for option in [
+      "-m 0s", "-m -1s", "-t 1", "-c 0", "-r 0", "-j 0", "-j 257", "--block-frames 0",
+    ] {
+      expect run_command("tape out {option}").exit_code == 2
+    }
+
+    expect run_command("tape out -m 1000000h -r 4000000000")
+      == refused(2, "--min-silence is too long to count in frames")
+  })
+}
+
+test "a recording that's missing or has a partial frame is refused" with scenarios {
+  with_tool(() => {
+    expect run_command("lost out") == refused(1, "\"lost\": no such file or folder")
+    expect run_command("tape out -e s24")
+      == refused(2, "88 bytes don't divide into frames of 6. Check --encoding and --channels")
+  })
+}
+
+test "the recording is never replaced" with scenarios {
+  with_tool(() => {
+    name = "out/{each("condensed.raw", "takes.txt")}{each("", ".partial")}"
+    write_file(name, "tape")
+    expect run_command("{name} out") == refused(2, "the results would replace the recording")
+    expect read_file(name) == "tape"
+  })
+}
+
+test "whatever fails, a take list describes the audio beside it" with scenarios {
+  with_tool(() => {
+    expect run_command(command(5)).exit_code == 0
+    outcome = simulate(() => run_command(command(3)))
+    if outcome.exit_code == 0 {
+      expect holds_result(3)
+    } else {
+      expect holds_result(5) or holds_result(3) or read_file_bytes("out/takes.txt") is none
+      expect run_command(command(3)).exit_code == 0 and holds_result(3)
+    }
+
+    expect read_file_bytes("tape") == model.recording(session)
+  })
+}
+
+test "two runs into one folder take turns" with scenarios {
+  with_tool(() => check_concurrent(command(3), command(5)))
+}

@@ -1,0 +1,80 @@
+#!/usr/bin/env python3
+"""Runs the built program on real threads and files, and compares it with a plain version."""
+import itertools
+import os
+import random
+import struct
+import subprocess
+from pathlib import Path
+
+PROGRAM = os.environ["PROGRAM"]
+rng = random.Random(1)
+
+
+def condense(*options):
+    """Returns the audio, the (source start, output start, frames) of each take, and the counts."""
+    printed = subprocess.check_output([PROGRAM, "tape", "out", *map(str, options)], text=True)
+    counts = [int(line.split()[1].replace(",", "")) for line in printed.splitlines()]
+    rows = [line.split() for line in Path("out/takes.txt").read_text().splitlines()[1:]]
+    assert [int(row[0]) for row in rows] == list(range(1, len(rows) + 1))
+    takes = [tuple(map(int, row[1:4])) for row in rows]
+    return Path("out/condensed.raw").read_bytes(), takes, counts
+
+
+def encode(level, encoding):
+    if encoding == "f32":
+        return struct.pack("<f", level)
+    bits = int(encoding[1:])
+    return int(level * 2 ** (bits - 1)).to_bytes(bits // 8, "little", signed=True)
+
+
+def random_frame(is_loud, encoding, channels):
+    levels = [rng.uniform(-0.0009, 0.0009) for _ in range(channels)]
+    if is_loud:
+        levels[rng.randrange(channels)] = rng.choice([-1, -0.0011, 0.0011, 0.5])
+    return b"".join(encode(level, encoding) for level in levels)
+
+
+def plain_version(frames, loud, minimum):
+    kept, takes = [], []
+    for is_loud, group in itertools.groupby(range(len(loud)), loud.__getitem__):
+        run = list(group)
+        if is_loud or len(run) < minimum:
+            kept += run
+    for _, group in itertools.groupby(range(len(kept)), lambda i: kept[i] - i):
+        run = list(group)
+        takes.append((kept[run[0]], run[0], len(run)))
+    counts = [len(loud), len(kept), len(loud) - len(kept), len(takes)]
+    return b"".join(frames[at] for at in kept), takes, counts
+
+
+def check_random_session(encoding, channels, minimum):
+    loud = []
+    while len(loud) < 40_000:
+        loud += [True] * rng.choice([0, 1, 2, 150])
+        loud += [False] * rng.choice([1, minimum - 1, minimum, minimum + 1, 5 * minimum])
+    frames = [random_frame(is_loud, encoding, channels) for is_loud in loud]
+    Path("tape").write_bytes(b"".join(frames))
+    expected = plain_version(frames, loud, minimum)
+    for threads, block_frames in [(1, 50_000), (2, 4096), (4, 1), (4, 97), (16, 13)]:
+        options = ["-e", encoding, "-c", channels, "-r", 1000, "-m", f"{minimum}ms"]
+        options += ["-j", threads, "--block-frames", block_frames]
+        assert condense(*options) == expected, options
+
+
+def check_hours_of_silence():
+    """A sparse file of over 4 GiB, with the default format and blocks."""
+    music, pause, hours = b"\x00\x40" * 2 * 1000, 60 * 48_000 - 1, 7 * 3600 * 48_000
+    with open("tape", "wb") as tape:
+        for silence in [0, pause, hours]:
+            tape.seek(4 * silence, os.SEEK_CUR)
+            tape.write(music)
+    audio, takes, counts = condense("-m", "1m")
+    assert audio == music + bytes(4 * pause) + music + music
+    assert takes == [(0, 0, 2000 + pause), (2000 + pause + hours, 2000 + pause, 1000)]
+    assert counts == [3000 + pause + hours, 3000 + pause, hours, 2]
+
+
+for session in [("s16", 1, 1), ("s16", 2, 300), ("s24", 3, 100), ("s32", 2, 7), ("f32", 5, 200)]:
+    check_random_session(*session)
+check_hours_of_silence()

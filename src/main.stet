@@ -2,6 +2,7 @@
 import cli
 import cores
 import io
+import sockets
 import ./block { Rule }
 import ./board { Stopped }
 import ./output_folder { WouldReplaceInput }
@@ -97,8 +98,8 @@ fn run(options: Options) -> u8 {
     return match failure {
       Refusal(refusal) => io.report(2, "condense: {refusal}")
       WouldReplaceInput(_) => io.report(2, "condense: the results would replace the recording")
-      io.Error(e) => io.report(1, "condense: {e}")
-      Stopped(_) => io.report(1, "condense: it was interrupted")
+      io.Error(e) if e.reason is not :canceled => io.report(1, "condense: {e}")
+      io.Error(_) | Stopped(_) => io.report(1, "condense: interrupted")
     }
   }
 
@@ -108,5 +109,9 @@ fn run(options: Options) -> u8 {
 
 fn main() -> u8 {
   options = cli.read<Options>("condense") catch e { return cli.report(e) }
-  run(options)
+
+  // A signal cancels the work, which then removes its unfinished files.
+  (exit_code, received) = sockets.until_signal([:int, :term, :hup], 30s, () => run(options))
+  if received is some(signal) { Signals.exit_with_signal(signal) }
+  exit_code
 }

@@ -87,9 +87,15 @@ fn summary_through(start: Size, sound: Span) -> Summary {
 // take memory as large as the minimum, or a second read, so it's written *provisionally*. If it's
 // cut after all, the next take is written over it.
 pub fn Scan.place(self, before: Tally, minimum: Minimum) -> Placement {
+  // It never writes over a frame that's known to be kept, and it leaves out none of its sounds.
+  claim before.kept <= result.at <= before.kept + before.open_silence
+  claim covers(result.spans, @sounds)
+
   var spans = List<Span>(), ended_takes = List<Take>()
   var so_far = before, done: Size = 0
-  for sound in @sounds {
+  for i, sound in @sounds {
+    invariant spans.size == i and covers(spans, @sounds[..i])
+
     is_cut = is_long(so_far.open_silence + sound.start - done, minimum)
     if is_cut and so_far.last_take() is some(ended) { ended_takes.push(ended) }
     spans.push(if is_cut { sound } else { Span { start: done, end: sound.end } })
@@ -105,6 +111,11 @@ pub fn Scan.place(self, before: Tally, minimum: Minimum) -> Placement {
   lead = @sounds.first()?.start else @frames
   provisional = if is_long(before.open_silence + lead, minimum) { 0 } else { before.open_silence }
   Placement { at: before.kept + provisional, spans, ended_takes }
+}
+
+spec fn covers(spans: [Span], sounds: [Span]) -> Bool {
+  spans.size >= sounds.size
+    and every i, sound in sounds { spans[i].start <= sound.start and sound.end <= spans[i].end }
 }
 
 // Moves the spans together at the front of the block, and returns their size in bytes.

@@ -6,7 +6,7 @@ import sockets
 import ./block { Rule }
 import ./board { Stopped }
 import ./output_folder { WouldReplaceInput }
-import ./pass { Job, Threads }
+import ./pass { BlockFrames, Job, Threads }
 import ./pcm { Channels, Decibels, Encoding }
 import ./tally { Totals }
 import ./timecode { Rate }
@@ -15,7 +15,6 @@ import ./timecode { Rate }
 const default_block_bytes = 1 << 20
 
 type MinSilence = Duration where it > 0s, "has to be longer than 0s"
-type BlockFrames = Size where it >= 1
 
 // Cuts the long silences from a file of raw samples. Writes condensed.raw and takes.txt in FOLDER.
 data Options {
@@ -70,6 +69,7 @@ fn plan(options: Options, bytes: Size) -> Job {
 fn condense(options: Options) -> Totals {
   input = io.open(options.recording.path())
   stat = input.stat()
+  if stat.kind is :folder { fail input.error(:is_folder) }
   if stat.kind is not :file { fail input.error(:not_file) }
   job = plan(options, stat.size)
   output_folder.save(options.folder.path(), stat, outputs => {

@@ -66,9 +66,10 @@ test "an option that's out of range is refused" with scenarios {
   })
 }
 
-test "a recording that's missing or has a partial frame is refused" with scenarios {
+test "a recording that's missing, is a folder or has a partial frame is refused" with scenarios {
   with_tool(() => {
     expect run_command("lost out") == refused(1, "\"lost\": no such file or folder")
+    expect run_command(". out") == refused(1, "\".\": it's a folder")
     expect run_command("tape out -e s24")
       == refused(2, "88 bytes don't divide into frames of 6. Check --encoding and --channels")
   })

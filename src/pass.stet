@@ -10,10 +10,10 @@ import ./timecode { Rate }
 // How far the workers may get ahead of the slowest, in blocks for each worker.
 const window_per_thread = 4
 
+pub type BlockFrames = Int where it >= 1
 pub type Threads = Int where 1 <= it <= 256  // The runtime starts no more.
 
-pub data Job { frames: Size, rule: Rule, rate: Rate, block_frames: Size, threads: Threads }
-  where block_frames >= 1
+pub data Job { frames: Size, rule: Rule, rate: Rate, block_frames: BlockFrames, threads: Threads }
 
 // Two empty files, for the condensed samples and the take list.
 pub data Outputs { audio: io.File, takes: io.File }

@@ -3,9 +3,9 @@ import ./model { Runs, SmallMinimum, drawn }
 
 with Fs, Disk, FileInfo, FileControl = FakeDisk.new()
 
-type BlockFrames = Int where 1 <= it <= 20
+type SmallBlock = Int where 1 <= it <= 20
 
-fn condense(loud: [Bool], minimum: SmallMinimum, block_frames: BlockFrames) -> Totals {
+fn condense(loud: [Bool], minimum: SmallMinimum, block_frames: SmallBlock) -> Totals {
   Fs.files["tape"] = model.recording(loud)
   rule = Rule(:s16, 2, -60.0, minimum)
   job = Job { frames: loud.size, rule, rate: 1000, block_frames, threads: 3 }
@@ -23,7 +23,7 @@ fn expect_model(loud: [Bool], minimum: SmallMinimum, totals: Totals) {
 test "in any order of workers, both files match the model" (
   runs: Runs,
   minimum: SmallMinimum,
-  block_frames: BlockFrames,
+  block_frames: SmallBlock,
 ) {
   loud = model.expand(runs)
   expect_model(loud, minimum, simulate(only: [], () => condense(loud, minimum, block_frames)))

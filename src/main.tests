@@ -1,4 +1,5 @@
 // These tests run the real main on a simulated machine.
+import sim
 import server/scenarios {
   CommandResult, check_concurrent, read_file, read_file_bytes, run_command, write_file,
 }
@@ -101,4 +102,27 @@ test "whatever fails, a take list describes the audio beside it" with scenarios 
 
 test "two runs into one folder take turns" with scenarios {
   with_tool(() => check_concurrent(command(3), command(5)))
+}
+
+test "a recording that's rewritten during the run isn't mixed with the old one" with scenarios {
+  with_tool(() => {
+    other = drawn("##.....###.#.....####....##")
+    operation = each(1..=70)
+    (outcome, rewrite) = sim.pause_at_file_operation(
+      operation,
+      1m,
+      () => run_command(command(3)),
+      _ => write_file("tape", model.recording(other)),
+    )
+
+    if operation == 70 { expect rewrite is none }  // So no operation was left out.
+    if outcome.exit_code == 0 {
+      expect holds_result(3) or read_file_bytes("out/condensed.raw") == model.condensed(other, 3)
+    } else {
+      expect outcome.exit_code == 1 and outcome.stderr.contains("changed")
+      for name in ["condensed.raw", "takes.txt", "condensed.raw.partial", "takes.txt.partial"] {
+        expect read_file_bytes("out/{name}") is none
+      }
+    }
+  })
 }

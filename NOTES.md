@@ -13,3 +13,14 @@
 4. The take list tells me where each part of the condensed file came from, with no gap or overlap.
 5. Each sample is read once, and memory doesn't grow with the recording, its silences or the minimum.
 6. My recording is never changed, and a run that fails never leaves a result that looks finished.
+
+## Other rules
+- The minimum is rounded up to whole frames.
+- A float sample that's NaN or infinite counts as sound.
+- A take is whatever lies between cuts. So a silent recording that's too short to cut is one take, and an empty one has none.
+- A recording that ends in a partial frame is refused, since its format was probably named wrongly.
+- A run fails if the recording's size or modification time changes during it.
+- The folder is created if it's missing, and an earlier result in it is replaced. Runs into one folder take turns.
+- takes.txt marks a finished result. A crash while the files are being replaced can leave condensed.raw without one, but never with the wrong one.
+- Unfinished files end in `.partial`. A failure or a signal removes them, and after a kill the next run does.
+- While it runs, the audio file may be longer than its final size by up to the minimum.

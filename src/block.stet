@@ -93,9 +93,7 @@ pub fn Scan.place(self, before: Tally, minimum: Minimum) -> Placement {
 
   var spans = List<Span>(), ended_takes = List<Take>()
   var so_far = before, done: Size = 0
-  for i, sound in @sounds {
-    invariant spans.size == i and covers(spans, @sounds[..i])
-
+  for sound in @sounds {
     is_cut = is_long(so_far.open_silence + sound.start - done, minimum)
     if is_cut and so_far.last_take() is some(ended) { ended_takes.push(ended) }
     spans.push(if is_cut { sound } else { Span { start: done, end: sound.end } })

@@ -57,6 +57,9 @@ pub fn Tally.after(self, next: Summary, minimum: Minimum) -> Tally {
     result.kept == @kept and result.removed == @removed
   }
 
+  // The silence at the end of a stretch is carried whole into the next.
+  claim if next.rest is some(sound) { result.open_silence == sound.open_silence }
+
   gap = @open_silence + next.lead
   rest = next.rest else return Tally { ..self, open_silence: gap }
   if is_long(gap, minimum) {

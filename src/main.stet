@@ -14,6 +14,9 @@ import ./timecode { Rate }
 // A block of this size stays in a core's cache from its read to its write.
 const default_block_bytes = 1 << 20
 
+// The audio is sent to the disk whenever this much of it is waiting.
+const sync_bytes = 16 << 20
+
 type MinSilence = Duration where it > 0s, "has to be longer than 0s"
 
 // Cuts the long silences from a file of raw samples. Writes condensed.raw and takes.txt in FOLDER.
@@ -63,6 +66,7 @@ fn plan(options: Options, bytes: Size) -> Job {
     rate: options.rate,
     block_frames: options.block_frames else (default_block_bytes / rule.frame_bytes),
     threads: options.threads else cores.count(),
+    sync_bytes,
   }
 }
 

@@ -1,11 +1,13 @@
 // The threaded pass. Each worker reads a block, looks back, and writes its part of both outputs.
 import cores
 import io
+import tasks
 import ./block { Rule }
 import ./board { Board, Ring }
 import ./take_list { Layout }
 import ./tally { Take, Tally, Totals }
 import ./timecode { Rate }
+import ./write_behind { Backlog, BatchBytes, Counter }
 
 // How far the workers may get ahead of the slowest, in blocks for each worker.
 const window_per_thread = 4
@@ -13,7 +15,14 @@ const window_per_thread = 4
 pub type BlockFrames = Int where it >= 1
 pub type Threads = Int where 1 <= it <= 256  // The runtime starts no more.
 
-pub data Job { frames: Size, rule: Rule, rate: Rate, block_frames: BlockFrames, threads: Threads }
+pub data Job {
+  frames: Size,
+  rule: Rule,
+  rate: Rate,
+  block_frames: BlockFrames,
+  threads: Threads,
+  sync_bytes: BatchBytes,
+}
 
 // Two empty files, for the condensed samples and the take list.
 pub data Outputs { audio: io.File, takes: io.File }
@@ -23,13 +32,18 @@ type Pass { job: Job, layout: Layout, input: read io.File, outputs: read Outputs
 pub fn run(job: Job, input: io.File, outputs: Outputs) -> Totals {
   pass = Pass { job, layout: Layout(job.frames, job.rate), input, outputs }
   blocks = job.frames.ceil_div(job.block_frames)
-  with Board = Ring(blocks, window_per_thread * job.threads) {
-    cores.each(job.threads, _ => pass.work())
+  with Board = Ring(blocks, window_per_thread * job.threads), Backlog = Counter(job.sync_bytes) {
+    _ = tasks.all(() => pass.run_workers(), () => write_behind.keep_syncing(outputs.audio))
     totals = board.final_tally().finish(job.rule.minimum)
     if totals.kept + totals.removed != job.frames { panic("every frame is kept or removed") }
     pass.finish(totals)
     totals
   }
+}
+
+fn Pass.run_workers(self) {
+  cores.each(@job.threads, _ => @work())
+  write_behind.close()
 }
 
 fn Pass.work(self) {
@@ -60,6 +74,7 @@ fn Pass.condense_block(self, index: Size, edit samples: [u8]) {
   if size == 0 { return }
   @wait_for_cut_silences(before.after(summary, rule.minimum))
   @outputs.audio.write_at(placement.at * rule.frame_bytes, samples[..size])
+  write_behind.note_write(size)
 }
 
 // This block may write over silence that was written provisionally and then cut. If that write came

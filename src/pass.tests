@@ -8,7 +8,7 @@ type SmallBlock = Int where 1 <= it <= 20
 fn condense(loud: [Bool], minimum: SmallMinimum, block_frames: SmallBlock) -> Totals {
   Fs.files["tape"] = model.recording(loud)
   rule = Rule(:s16, 2, -60.0, minimum)
-  job = Job { frames: loud.size, rule, rate: 1000, block_frames, threads: 3 }
+  job = Job { frames: loud.size, rule, rate: 1000, block_frames, threads: 3, sync_bytes: 12 }
   outputs = Outputs { audio: io.create_new("audio", none), takes: io.create_new("takes", none) }
   run(job, io.open("tape"), outputs)
 }
@@ -56,4 +56,9 @@ test "each sample is read once, even in a pause that crosses many blocks" {
 test "a recording that ends early is refused" {
   Disk.read_at_yielding.answer_next(:ok(0))
   expect condense(drawn("########"), 4, 2) fails io.Error { reason: :changed, .. }
+}
+
+test "a sync that fails while the workers are writing fails the pass" {
+  Disk.sync_yielding.answer_next(:failed(:full))
+  expect condense(List.filled(200, true), 4, 2) fails io.Error { reason: :full, .. }
 }

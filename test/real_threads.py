@@ -75,6 +75,18 @@ def check_hours_of_silence():
     assert counts == [3000 + pause + hours, 3000 + pause, hours, 2]
 
 
+def check_many_syncs():
+    """Enough music that it's synced several times while the workers are still writing."""
+    music, gap = rng.randbytes(20_000_000) + b"loud", bytes(4 * 96_000)
+    frames = len(music) // 4 + 1
+    Path("tape").write_bytes((b"loud" + music + gap) * 5)
+    for threads in [1, 4]:
+        audio, takes, _ = condense("-j", threads)
+        assert audio == (b"loud" + music) * 5
+        assert takes == [(i * (frames + 96_000), i * frames, frames) for i in range(5)]
+
+
 for session in [("s16", 1, 1), ("s16", 2, 300), ("s24", 3, 100), ("s32", 2, 7), ("f32", 5, 200)]:
     check_random_session(*session)
 check_hours_of_silence()
+check_many_syncs()

@@ -17,7 +17,7 @@ pub type Decibels = F64 where it <= 0.0, "has to be 0 or less, as in -60"
 pub type Gate { encoding: Encoding, ceiling: u32 }
 
 // The samples in a group are tested together, with vector instructions.
-const group_samples = 64
+const group_samples = 256
 
 pub fn Gate.new(encoding: Encoding, threshold: Decibels) -> Gate {
   level = encoding.full_scale * F64(10).pow(threshold / 20.0)
@@ -85,6 +85,16 @@ inline fn search_backward(samples: [u8], encoding: Encoding, ceiling: u32) -> Si
 inline fn is_quiet_group(group: [u8], encoding: Encoding, ceiling: u32) -> Bool {
   require group.size == group_samples * encoding.sample_bytes
 
+  // A vector holds twice as many of these at their own width.
+  if encoding is :s16 {
+    var narrow_peak: u16 = 0
+    for k in 0..group_samples {
+      narrow_peak = max(narrow_peak, i16.wrap(group.load_le16(2 * k)).abs())
+    }
+
+    return narrow_peak <= ceiling
+  }
+
   var peak: u32 = 0
   for k in 0..group_samples {
     peak = max(peak, magnitude(group, k * encoding.sample_bytes, encoding))
@@ -100,7 +110,8 @@ inline fn magnitude(samples: [u8], at: Size, encoding: Encoding) -> u32 {
 
   match encoding {
     :s16 => i16.wrap(samples.load_le16(at)).abs()
-    :s24 => (i32(i8.wrap(samples[at + 2])) * 65_536 + i32(samples.load_le16(at))).abs()
+    // At the top of a word the sign is already in place, so a vector loads with one shuffle.
+    :s24 => i32.wrap(u32(samples.load_le16(at)) << 8 | u32(samples[at + 2]) << 24).abs() >> 8
     :s32 => i32.wrap(samples.load_le32(at)).abs()
     :f32 => samples.load_le32(at) & 0x7fff_ffff
   }

@@ -1,3 +1,5 @@
+import sim
+
 // Encodes a fraction of full scale.
 fn encode(level: F64, encoding: Encoding) -> List<u8> {
   if encoding is :f32 { return copy F32(level).bits().le_bytes()[..] }
@@ -46,7 +48,9 @@ test "the searches find the first and last clicks in hiss" (
   length: u8,
   clicks: List<u8>,
 ) {
-  loud = List.filled_by(length, at => clicks.has(u8(at)))
+  // These are spread out, so that they reach across several groups.
+  spread = each(1, 5)
+  loud = List.filled_by(spread * length, at => at % spread == 0 and clicks.has(u8(at / spread)))
   var samples = List<u8>()
   for at, is_click in loud {
     sign = if at % 3 == 0 { -1.0 } else { 1.0 }
@@ -57,4 +61,45 @@ test "the searches find the first and last clicks in hiss" (
   expect gate.first_loud(samples) == loud.find(true).map(at => at * encoding.sample_bytes)
   expect gate.last_loud(samples)
     == loud.find_last_where(is_click => is_click).map(at => at * encoding.sample_bytes)
+}
+
+// The plain version decodes one sample at a time, and returns the offsets of all that are loud.
+fn plain_loud_offsets(samples: [u8], encoding: Encoding, ceiling: Int) -> List<Size> {
+  half = 1 << (8 * encoding.sample_bytes - 1)
+  var offsets = List<Size>()
+  for at in 0..samples.size by encoding.sample_bytes {
+    var bits = 0
+    for byte in reverse samples[at..at + encoding.sample_bytes] { bits = bits * 256 + byte }
+    level = if bits < half {
+      bits
+    } else if encoding is :f32 {
+      bits - half
+    } else {
+      2 * half - bits
+    }
+
+    if level > ceiling { offsets.push(at) }
+  }
+
+  offsets
+}
+
+test "the searches agree with the plain version at any threshold" (encoding: Encoding) {
+  half = 1 << (8 * encoding.sample_bytes - 1)
+  ceiling = sim.one_of([0, 255, 256, half - 1, half, Sim.below(half), Sim.below(half / 1000)])
+  count = sim.one_of([Sim.below(4 * group_samples), Sim.below(4) * group_samples])
+  strays = List.filled_by(Sim.below(4), _ => Sim.below(count + 1))
+  stray = sim.one_of([ceiling + 1, -ceiling - 1, -half, Sim.below(2 * half)])
+  var samples = List<u8>()
+  for at in 0..count {
+    level = at * 7919 % (ceiling + 1)
+    negative = if encoding is :f32 { half + level } else { -level }
+    value = if strays.has(at) { stray } else if at % 2 == 0 { ceiling - level } else { negative }
+    samples.extend(u32.wrap(value).le_bytes()[..encoding.sample_bytes])
+  }
+
+  gate = Gate { encoding, ceiling: u32(ceiling) }
+  loud = plain_loud_offsets(samples, encoding, ceiling)
+  expect gate.first_loud(samples) == loud.first()
+  expect gate.last_loud(samples) == loud.last()
 }

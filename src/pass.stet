@@ -3,7 +3,7 @@ import cores
 import io
 import tasks
 import ./block { Rule }
-import ./board { Board, Ring }
+import ./board { Board, Ring, Stopped }
 import ./take_list { Layout }
 import ./tally { Take, Tally, Totals }
 import ./timecode { Rate }
@@ -53,12 +53,21 @@ fn Pass.work(self) {
     size = min(@job.block_frames, @job.frames - start) * @job.rule.frame_bytes
     buffer.grow_to(size, 0)
     edit samples = buffer[..size]
-    if @input.read_at(start * @job.rule.frame_bytes, edit samples) < size {
-      fail @input.error(:changed)
-    }
-
+    read_fully(@input, start * @job.rule.frame_bytes, edit samples)
     @condense_block(index, edit samples)
     board.finish_block(index)
+
+    // A worker may get through many blocks without a wait. This lets signals and syncs have a turn.
+    if not tasks.yield_now() { fail Stopped {} }
+  }
+}
+
+// A worker has nothing else to do meanwhile, so it reads on its own thread. `File.read_at` would
+// hand whatever isn't cached to helper threads, which have buffers of their own.
+fn read_fully(input: io.File, at: Size, edit into: [u8]) {
+  match Disk.read_at(input.handle, at, edit into) {
+    :ok(size) => if size < into.size { fail input.error(:changed) }
+    :failed(reason) => fail input.error(reason)
   }
 }
 

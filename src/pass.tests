@@ -44,18 +44,23 @@ test "each sample is read once, even in a pause that crosses many blocks" {
   loud = drawn("#.........#............#.")
   _ = condense(loud, 10, 2)
   var times_read = List.filled(4 * loud.size, 0)
-  for call in Disk.read_at_yielding.calls {
+  for call in Disk.read_at.calls {
     :ok(size) = call.result else panic("the disk has no faults")
     for edit count in times_read[call.args.at..][..size] { count += 1 }
   }
 
   expect times_read.all(count => count == 1)
-  expect Disk.read_at never called
+  expect Disk.read_at_yielding never called
 }
 
 test "a recording that ends early is refused" {
-  Disk.read_at_yielding.answer_next(:ok(0))
+  Disk.read_at.answer_next(:ok(0))
   expect condense(drawn("########"), 4, 2) fails io.Error { reason: :changed, .. }
+}
+
+test "a read that fails is reported as it is" {
+  Disk.read_at.answer_next(:failed(:denied))
+  expect condense(drawn("########"), 4, 2) fails io.Error { reason: :denied, .. }
 }
 
 test "a sync that fails while the workers are writing fails the pass" {

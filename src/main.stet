@@ -11,8 +11,9 @@ import ./pcm { Channels, Decibels, Encoding }
 import ./tally { Totals }
 import ./timecode { Rate }
 
-// A block of this size stays in a core's cache from its read to its write.
-const default_block_bytes = 1 << 20
+// A block of this size stays in a core's cache from its read to its write. Larger ones were no
+// faster, and half this size was a few percent slower.
+const default_block_bytes = 512 << 10
 
 // The audio is sent to the disk whenever this much of it is waiting.
 const sync_bytes = 16 << 20
@@ -29,7 +30,7 @@ data Options {
   threshold: Decibels = -60.0,   // the highest level that counts as silence, in dBFS
   min_silence: MinSilence = 2s,  // the shortest silence to cut
   threads: Threads?,             // how many workers to run, if not one for each core
-  block_frames: BlockFrames?,    // frames in a worker's block, if not 1 MiB of them
+  block_frames: BlockFrames?,    // frames in a worker's block, if not 512 KiB of them
 }
 
 Options is cli.Cli {

@@ -16,8 +16,10 @@ pub type Decibels = F64 where it <= 0.0, "has to be 0 or less, as in -60"
 // Tells sound from silence. A sample is loud if its magnitude is above the ceiling.
 pub type Gate { encoding: Encoding, ceiling: u32 }
 
-// The samples in a group are tested together, with vector instructions.
-const group_samples = 256
+// The samples in a group are tested together, with vector instructions. Large groups cross a long
+// silence quickly, and small ones then leave few samples to be tested one by one.
+const large_group = 256
+const small_group = 32
 
 pub fn Gate.new(encoding: Encoding, threshold: Decibels) -> Gate {
   level = encoding.full_scale * F64(10).pow(threshold / 20.0)
@@ -52,12 +54,8 @@ pub simd fn Gate.last_loud(self, samples: [u8]) -> Size? {
 // The searches are given their encoding as a literal, so that each gets a loop of its own.
 inline fn search_forward(samples: [u8], encoding: Encoding, ceiling: u32) -> Size? {
   width = encoding.sample_bytes
-  group = group_samples * width
-  var at: Size = 0
-  while at + group <= samples.size and is_quiet_group(samples[at..at + group], encoding, ceiling) {
-    at += group
-  }
-
+  var at = quiet_prefix(samples, large_group, encoding, ceiling)
+  at += quiet_prefix(samples[at..], small_group, encoding, ceiling)
   while at + width <= samples.size {
     if magnitude(samples, at, encoding) > ceiling { return at }
     at += width
@@ -68,12 +66,8 @@ inline fn search_forward(samples: [u8], encoding: Encoding, ceiling: u32) -> Siz
 
 inline fn search_backward(samples: [u8], encoding: Encoding, ceiling: u32) -> Size? {
   width = encoding.sample_bytes
-  group = group_samples * width
-  var end = samples.size
-  while end >= group and is_quiet_group(samples[end - group..end], encoding, ceiling) {
-    end -= group
-  }
-
+  var end = quiet_suffix_start(samples, large_group, encoding, ceiling)
+  end = quiet_suffix_start(samples[..end], small_group, encoding, ceiling)
   while end >= width {
     end -= width
     if magnitude(samples, end, encoding) > ceiling { return end }
@@ -82,13 +76,36 @@ inline fn search_backward(samples: [u8], encoding: Encoding, ceiling: u32) -> Si
   none
 }
 
-inline fn is_quiet_group(group: [u8], encoding: Encoding, ceiling: u32) -> Bool {
-  require group.size == group_samples * encoding.sample_bytes
+// Returns the size in bytes of the quiet groups of `count` samples that come first.
+inline fn quiet_prefix(samples: [u8], count: Size, encoding: Encoding, ceiling: u32) -> Size {
+  size = count * encoding.sample_bytes
+  var at: Size = 0
+  while at + size <= samples.size
+      and is_quiet_group(samples[at..at + size], count, encoding, ceiling) {
+    at += size
+  }
+
+  at
+}
+
+// Returns the offset of the quiet groups of `count` samples that come last.
+inline fn quiet_suffix_start(samples: [u8], count: Size, encoding: Encoding, ceiling: u32) -> Size {
+  size = count * encoding.sample_bytes
+  var end = samples.size
+  while end >= size and is_quiet_group(samples[end - size..end], count, encoding, ceiling) {
+    end -= size
+  }
+
+  end
+}
+
+inline fn is_quiet_group(group: [u8], count: Size, encoding: Encoding, ceiling: u32) -> Bool {
+  require group.size == count * encoding.sample_bytes
 
   // A vector holds twice as many of these at their own width.
   if encoding is :s16 {
     var narrow_peak: u16 = 0
-    for k in 0..group_samples {
+    for k in 0..count {
       narrow_peak = max(narrow_peak, i16.wrap(group.load_le16(2 * k)).abs())
     }
 
@@ -96,7 +113,7 @@ inline fn is_quiet_group(group: [u8], encoding: Encoding, ceiling: u32) -> Bool 
   }
 
   var peak: u32 = 0
-  for k in 0..group_samples {
+  for k in 0..count {
     peak = max(peak, magnitude(group, k * encoding.sample_bytes, encoding))
   }
 

@@ -13,7 +13,7 @@ fn is_loud(sample: [u8], encoding: Encoding, threshold: Decibels) -> Bool {
   alone = gate.first_loud(sample) is not none
 
   // The vector code has to agree.
-  many = List.filled(group_samples, copy sample).flatten()
+  many = List.filled(large_group, copy sample).flatten()
   expect (gate.first_loud(many) is not none) == alone
   expect (gate.last_loud(many) is not none) == alone
   alone
@@ -87,7 +87,7 @@ fn plain_loud_offsets(samples: [u8], encoding: Encoding, ceiling: Int) -> List<S
 test "the searches agree with the plain version at any threshold" (encoding: Encoding) {
   half = 1 << (8 * encoding.sample_bytes - 1)
   ceiling = sim.one_of([0, 255, 256, half - 1, half, Sim.below(half), Sim.below(half / 1000)])
-  count = sim.one_of([Sim.below(4 * group_samples), Sim.below(4) * group_samples])
+  count = sim.one_of([Sim.below(4 * large_group), Sim.below(4) * large_group])
   strays = List.filled_by(Sim.below(4), _ => Sim.below(count + 1))
   stray = sim.one_of([ceiling + 1, -ceiling - 1, -half, Sim.below(2 * half)])
   var samples = List<u8>()

@@ -24,3 +24,4 @@
 - takes.txt marks a finished result. A crash while the files are being replaced can leave condensed.raw without one, but never with the wrong one.
 - Unfinished files end in `.partial`. A failure or a signal removes them, and after a kill the next run does.
 - While it runs, the audio file may be longer than its final size by up to the minimum.
+- Reads and writes have no time limit, so a disk that stops answering holds up the run.

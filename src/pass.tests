@@ -1,16 +1,23 @@
+import sim
 import system { FakeDisk }
 import ./model { Runs, SmallMinimum, drawn }
+import ./tally { Minimum }
 
 with Fs, Disk, FileInfo, FileControl = FakeDisk.new()
 
 type SmallBlock = Int where 1 <= it <= 20
 
-fn condense(loud: [Bool], minimum: SmallMinimum, block_frames: SmallBlock) -> Totals {
-  Fs.files["tape"] = model.recording(loud)
+fn condense_tape(minimum: Minimum, block_frames: BlockFrames) -> Totals {
   rule = Rule(:s16, 2, -60.0, minimum)
-  job = Job { frames: loud.size, rule, rate: 1000, block_frames, threads: 3, sync_bytes: 12 }
+  frames = Fs.files["tape"].size / rule.frame_bytes
+  job = Job { frames, rule, rate: 1000, block_frames, threads: 3, sync_bytes: 12 }
   outputs = Outputs { audio: io.create_new("audio", none), takes: io.create_new("takes", none) }
   run(job, io.open("tape"), outputs)
+}
+
+fn condense(loud: [Bool], minimum: SmallMinimum, block_frames: SmallBlock) -> Totals {
+  Fs.files["tape"] = model.recording(loud)
+  condense_tape(minimum, block_frames)
 }
 
 fn expect_model(loud: [Bool], minimum: SmallMinimum, totals: Totals) {
@@ -51,6 +58,20 @@ test "each sample is read once, even in a pause that crosses many blocks" {
 
   expect times_read.all(count => count == 1)
   expect Disk.read_at_yielding never called
+}
+
+fn bytes_allocated_for_music(minimum: Minimum) -> Int {
+  Fs.files["tape"] = "loud".repeat(100_000).into_bytes()
+  for name in ["audio", "takes"] { io.remove("./{name}") }
+  sim.bytes_allocated(() => _ = condense_tape(minimum, 10_000))
+}
+
+// This also sees memory that's reserved and never touched, which test/memory.py can't.
+test "a larger minimum allocates nothing more" {
+  usual = bytes_allocated_for_music(10)
+
+  // The test runner's own allocations vary a little, but by less than a block.
+  expect bytes_allocated_for_music(each(100_000, 10_000_000)) < usual + 40_000
 }
 
 test "a recording that ends early is refused" {

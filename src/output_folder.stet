@@ -31,23 +31,48 @@ pub fn save<T: Owned, E>(path: Path, input: io.Stat, fill: fn(Outputs) -> T fail
 
 fn fill_and_publish<T: Owned, E>(folder: io.Folder, fill: fn(Outputs) -> T fails E | io.Error) -> T
     fails E | io.Error {
+  // An earlier result isn't touched until both drafts are safely on the disk.
+  claim before io.Folder.remove(_, _, _) {
+    is_synced(audio_draft) and is_synced(takes_draft) and io.Folder.sync returned _
+  }
+
+  // The take list goes first and comes back last, since it marks the result as finished.
+  claim before io.Folder.rename(_, from, to, _, _) {
+    io.Folder.remove(path: takes_name, durable: true) returned _
+      and if to == takes_name {
+        from == takes_draft and is_in_place(audio_draft, audio_name)
+      } else {
+        from == audio_draft and to == audio_name
+      }
+  }
+
+  claim if succeeds { is_in_place(takes_draft, takes_name) }
+
   drafts = Outputs {
     audio: folder.create_new(audio_draft, replacing: audio_name),
     takes: folder.create_new(takes_draft, replacing: takes_name),
   }
 
   filled = fill(drafts)
-
-  // An earlier result isn't touched until both drafts are safely on the disk.
   Outputs { audio, takes } = take drafts
   sync_and_close(audio)
   sync_and_close(takes)
+  folder.sync()  // Syncing a file doesn't save its name.
 
-  // The take list goes first and comes back last, since it marks the result as finished.
   folder.remove(takes_name)
   folder.rename(audio_draft, audio_name)
   folder.rename(takes_draft, takes_name)
   filled
+}
+
+spec fn is_synced(draft: Str) -> Bool {
+  any io.Folder.create_new(_, name) returned created {
+    name == draft and any io.File.sync(file) returned _ { file.name == created.name }
+  }
+}
+
+spec fn is_in_place(draft: Str, name: Str) -> Bool {
+  io.Folder.rename(from: draft, to: name, durable: true) returned _
 }
 
 fn sync_and_close(take file: io.File) {

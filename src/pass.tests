@@ -7,10 +7,10 @@ with Fs, Disk, FileInfo, FileControl = FakeDisk.new()
 
 type SmallBlock = Int where 1 <= it <= 20
 
-fn condense_tape(minimum: Minimum, block_frames: BlockFrames) -> Totals {
+fn condense_tape(minimum: Minimum, block_frames: BlockFrames, threads: Threads = 3) -> Totals {
   rule = Rule(:s16, 2, -60.0, minimum)
   frames = Fs.files["tape"].size / rule.frame_bytes
-  job = Job { frames, rule, rate: 1000, block_frames, threads: 3, sync_bytes: 12 }
+  job = Job { frames, rule, rate: 1000, block_frames, threads, sync_bytes: 12 }
   outputs = Outputs { audio: io.create_new("audio", none), takes: io.create_new("takes", none) }
   run(job, io.open("tape"), outputs)
 }
@@ -87,4 +87,49 @@ test "a read that fails is reported as it is" {
 test "a sync that fails while the workers are writing fails the pass" {
   Disk.sync_yielding.answer_next(:failed(:full))
   expect condense(List.filled(200, true), 4, 2) fails io.Error { reason: :full, .. }
+}
+
+// A disk on which each read keeps its core busy for 10 ms, and a sync can't be cut short.
+data SlowDisk { sync_time: Duration }
+
+SlowDisk is Disk {
+  forward open, open_like, open_to_change, open_above, save_target, draft, draft_in_turn, draft_like
+  forward create_to_replace, publish, copy_range, read_at_yielding, write_at, sync, resize, reserve
+  forward truncate_and_reopen, size, stat_file, lock, is_locked, sync_parent, unlink, keep_open
+  forward free_space, close, real_path
+
+  fn read_at(self, file: system.OpenFile, at: Int, edit into: [u8]) -> Disk.read_at {
+    sim.block_core(10ms)
+    Disk.read_at(file, at, edit into)
+  }
+
+  fn sync_yielding(self, file: system.OpenFile, whole: Bool) -> Disk.sync_yielding {
+    _ = tasks.uncanceled(forever, () => tasks.sleep(@sync_time))
+    Disk.sync_yielding(file, whole)
+  }
+}
+
+test "a worker that never has to wait still gives the background sync its turns" {
+  Fs.files["tape"] = model.recording(List.filled(90, true))
+  with Disk = SlowDisk { sync_time: 0s } { _ = condense_tape(4, 1, threads: 1) }
+
+  // Three blocks make a batch, and the last batch may be left for the caller's sync.
+  expect 29 <= Disk.sync_yielding.calls.size <= 30
+}
+
+test "a cancel stops each worker within a block or two, even during a sync" {
+  Fs.files["tape"] = model.recording(List.filled(90, true))
+  (threads, sync_time) = (each(1, 3), each(0s, 1m))
+  with Disk = SlowDisk { sync_time } {
+    (totals, _) = tasks.race(
+      () => some(condense_tape(4, 1, threads)) catch _ { none },
+      () => tasks.sleep(100ms),
+    )
+
+    expect totals is none
+  }
+
+  // Each worker has had time for ten blocks before the cancel.
+  expect Disk.read_at.calls.size <= threads * (10 + 2)
+  if sync_time == 1m { expect Disk.sync_yielding.calls.size == 1 }
 }

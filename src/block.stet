@@ -6,6 +6,7 @@ import ./tally { Minimum, Summary, Take, Tally, is_long }
 // What to cut. A frame has a sample for each channel, and is silent if all of them are.
 pub type Rule { gate: Gate, pub readonly frame_bytes: Size, pub readonly minimum: Minimum }
   where frame_bytes >= 1
+  claim @frame_bytes % @gate.encoding.sample_bytes == 0
 
 // The frames from `start` up to `end`, counted from the start of a block.
 pub data Span { start: Size, end: Size } where start <= end

@@ -2,6 +2,9 @@
 // places it once it has the tally of all that came before.
 import ./pcm { Channels, Decibels, Encoding, Gate }
 import ./tally { Minimum, Summary, Take, Tally, is_long }
+import ./tape { Tape }
+
+part proofs/block
 
 // What to cut. A frame has a sample for each channel, and is silent if all of them are.
 pub type Rule { gate: Gate, pub readonly frame_bytes: Size, pub readonly minimum: Minimum }
@@ -28,17 +31,66 @@ pub fn Rule.new(
   Rule { gate: Gate(encoding, threshold), frame_bytes: encoding.sample_bytes * channels, minimum }
 }
 
+// A frame is loud if any of its samples is.
+pub spec fn Rule.tape_of(self, samples: [u8]) -> Tape {
+  claim result.minimum == @minimum and result.frames() == samples.size / @frame_bytes
+  claim every frame in 0..result.frames() { result.is_loud(frame) == @is_loud(samples, frame) }
+
+  loud = range_list(0, samples.size / @frame_bytes).map(frame => @is_loud(samples, frame))
+  Tape { loud, minimum: @minimum }
+}
+
+spec fn Rule.is_loud(self, samples: [u8], frame: Int) -> Bool {
+  any at in frame * @frame_bytes..(frame + 1) * @frame_bytes { @gate.is_loud_at(samples, at) }
+}
+
+// Says whether this is the right scan of the block that begins at frame `start` of a tape.
+pub spec fn Scan.describes(self, tape: Tape, start: Int) -> Bool {
+  0 <= start <= tape.frames() - @frames
+    and are_sounds(@sounds, tape, start)
+    and end_of(@sounds, @sounds.size) <= @frames
+    and tape.is_silent(start + end_of(@sounds, @sounds.size), start + @frames)
+}
+
+spec fn are_sounds(sounds: [Span], tape: Tape, start: Int) -> Bool {
+  every i in 0..sounds.size { is_next_sound(sounds, i, tape, start) }
+}
+
+spec fn is_next_sound(sounds: [Span], i: Int, tape: Tape, start: Int) -> Bool {
+  require 0 <= i < sounds.size
+
+  (sound, previous_end) = (sounds[i], end_of(sounds, i))
+  tape.is_one_sound(start + sound.start, start + sound.end)
+    and tape.is_silent(start + previous_end, start + sound.start)
+    and (i == 0 or sound.start - previous_end >= tape.minimum)
+}
+
+// Where the first `count` spans end.
+spec fn end_of(spans: [Span], count: Int) -> Int {
+  if 0 < count <= spans.size { spans[count - 1].end } else { 0 }
+}
+
 pub fn Rule.scan(self, samples: [u8]) -> Scan {
   require samples.size % @frame_bytes == 0
+  spec tape = @tape_of(samples)
+  claim result.frames == tape.frames() and result.describes(tape, 0)
 
   frames = samples.size / @frame_bytes
   var sounds = List<Span>(), seen: Size = 0
   while @first_loud(samples, Span { start: seen, end: frames }) is some(start) {
+    invariant are_sounds(sounds, tape, 0)
+    invariant end_of(sounds, sounds.size) <= seen <= frames
+    invariant tape.is_silent(end_of(sounds, sounds.size), seen)
+    invariant sounds.is_empty() or seen == min(end_of(sounds, sounds.size) + @minimum, frames)
+
     // A sound goes on if any frame within the minimum of its end is loud. Searching back from the
     // furthest such frame steps over music while testing very little of it.
     var end: Size = start + 1
     seen = end
     loop {
+      invariant end <= seen <= min(end + @minimum - 1, frames)
+      invariant tape.is_one_sound(start, end) and tape.is_silent(end, seen)
+
       unseen = Span { start: seen, end: end + min(@minimum, frames - end) }
       seen = unseen.end
       last = @last_loud(samples, unseen) else break
@@ -52,10 +104,25 @@ pub fn Rule.scan(self, samples: [u8]) -> Scan {
 }
 
 fn Rule.first_loud(self, samples: [u8], within: Span) -> Size? {
+  spec tape = @tape_of(samples)
+  claim if result is some(frame) { within.start <= frame < within.end and tape.is_loud(frame) }
+  claim tape.is_silent(within.start, result else within.end)
+
+  proof slice_is_heard_alike(self, samples, within)
   within.start + (try @gate.first_loud(@bytes_of(samples, within))) / @frame_bytes
 }
 
 fn Rule.last_loud(self, samples: [u8], within: Span) -> Size? {
+  spec tape = @tape_of(samples)
+  claim if result is some(frame) {
+    within.start <= frame < within.end
+      and tape.is_loud(frame)
+      and tape.is_silent(frame + 1, within.end)
+  } else {
+    tape.is_silent(within.start, within.end)
+  }
+
+  proof slice_is_heard_alike(self, samples, within)
   within.start + (try @gate.last_loud(@bytes_of(samples, within))) / @frame_bytes
 }
 

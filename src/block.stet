@@ -2,7 +2,7 @@
 // places it once it has the tally of all that came before.
 import ./pcm { Channels, Decibels, Encoding, Gate }
 import ./tally { Minimum, Summary, Take, Tally, is_long }
-import ./tape { Tape }
+import ./tape { Tape, silence_has_summary, sound_has_summary, summaries_join }
 
 part proofs/block
 
@@ -33,6 +33,7 @@ pub fn Rule.new(
 
 // A frame is loud if any of its samples is.
 pub spec fn Rule.tape_of(self, samples: [u8]) -> Tape {
+  require samples.size <= Size.largest()
   claim result.minimum == @minimum and result.frames() == samples.size / @frame_bytes
   claim every frame in 0..result.frames() { result.is_loud(frame) == @is_loud(samples, frame) }
 
@@ -132,13 +133,45 @@ fn Rule.bytes_of(self, samples: [u8], span: Span) -> [u8] {
 
 pub fn Scan.summary(self, minimum: Minimum) -> Summary {
   claim result.frames() == @frames
+  claim every tape: Tape {
+    every start: Size {
+      if tape.minimum == minimum and @describes(tape, start) { tape.has_summary(start, result) }
+    }
+  }
 
   var summary = Summary {}, done: Size = 0
-  for sound in @sounds {
-    invariant summary.frames() == done
+  for i, sound in @sounds {
+    invariant summary.frames() == done and done == end_of(@sounds, i)
+    invariant every tape: Tape {
+      every start: Size {
+        if tape.minimum == minimum and @describes(tape, start) { tape.has_summary(start, summary) }
+      }
+    }
+
+    prove every tape: Tape {
+      every start: Size {
+        if tape.minimum == minimum and @describes(tape, start) {
+          tape.has_summary(start, summary.join(summary_through(done, sound), minimum))
+        }
+      }
+    } by {
+      sound_has_summary(tape, start + done, summary_through(done, sound))
+      summaries_join(tape, start, summary, summary_through(done, sound))
+    }
 
     summary = summary.join(summary_through(done, sound), minimum)
     done = sound.end
+  }
+
+  prove every tape: Tape {
+    every start: Size {
+      if tape.minimum == minimum and @describes(tape, start) {
+        tape.has_summary(start, summary.join(Summary.silence(@frames - done), minimum))
+      }
+    }
+  } by {
+    silence_has_summary(tape, start + done, @frames - done)
+    summaries_join(tape, start, summary, Summary.silence(@frames - done))
   }
 
   summary.join(Summary.silence(@frames - done), minimum)

@@ -1,7 +1,11 @@
 // What the rules mean, for claims to use. It sees a whole recording at once, and is never built.
+import ./tally { Summary, Tally }
+
+part proofs/tape
 
 // Says which frames of a recording have sound, and how long a silence has to be for a cut.
-pub spec data Tape { loud: List<Bool>, minimum: Int } where minimum >= 1
+pub spec data Tape { loud: List<Bool>, minimum: Int }
+  where loud.size <= Size.largest(), 1 <= minimum <= Int.max_value()
 
 pub spec fn Tape.frames(self) -> Int { @loud.size }
 
@@ -17,4 +21,48 @@ pub spec fn Tape.is_one_sound(self, from: Int, to: Int) -> Bool {
     and @is_loud(from)
     and @is_loud(to - 1)
     and every at in from..to { at + @minimum > to or not @is_silent(at, at + @minimum) }
+}
+
+// The tally of one thread that has gone through the first `end` frames, one at a time.
+pub spec fn Tape.tally_at(self, end: Int) -> Tally {
+  require end <= @frames()
+  decreases max(end, 0)
+  claim result.frames() == max(end, 0)
+
+  if end <= 0 { return Tally {} }
+  so_far = @tally_at(end - 1)
+  if not @is_loud(end - 1) {
+    return Tally { ..so_far, open_silence: so_far.open_silence + 1 }
+  }
+
+  if so_far.open_silence >= @minimum {
+    return Tally {
+      kept: so_far.kept + 1,
+      removed: so_far.removed + so_far.open_silence,
+      takes: so_far.takes + 1,
+      last_take_frames: 1,
+    }
+  }
+
+  Tally {
+    kept: so_far.kept + so_far.open_silence + 1,
+    removed: so_far.removed,
+    takes: max(so_far.takes, 1),
+    last_take_frames: so_far.last_take_frames + so_far.open_silence + 1,
+  }
+}
+
+// Says whether a summary is true of the stretch that begins at `start`. It has the silence at each
+// end, and it takes the tally at the start of the stretch to the tally at its end.
+pub spec fn Tape.has_summary(self, start: Int, summary: Summary) -> Bool {
+  end = start + summary.frames()
+  0 <= start
+    and end <= @frames()
+    and @is_silent(start, start + summary.lead)
+    and (if summary.rest is some(rest) {
+      @is_loud(start + summary.lead)
+        and @is_loud(end - rest.open_silence - 1)
+        and @is_silent(end - rest.open_silence, end)
+    })
+    and @tally_at(start).after(summary, @minimum) == @tally_at(end)
 }

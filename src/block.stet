@@ -2,7 +2,10 @@
 // places it once it has the tally of all that came before.
 import ./pcm { Channels, Decibels, Encoding, Gate }
 import ./tally { Minimum, Summary, Take, Tally, is_long }
-import ./tape { Tape, silence_has_summary, sound_has_summary, summaries_join }
+import ./tape {
+  Tape, open_silence_is_whole, silence_has_summary, silence_is_judged_whole, sound_has_summary,
+  sound_is_kept, summaries_join, tally_counts_kept,
+}
 
 part proofs/block
 
@@ -192,14 +195,45 @@ pub fn Scan.place(self, before: Tally, minimum: Minimum) -> Placement {
   claim before.kept <= result.at <= before.kept + before.open_silence
   claim covers(result.spans, @sounds)
 
+  // It writes just the frames that aren't known to be cut, in order, and after all the earlier
+  // ones.
+  spec start = before.frames()
+  spec end = start + @frames
+  claim every tape: Tape {
+    if @follows(before, tape, minimum) {
+      result.at == tape.kept_before(start, end)
+        and frames_in(result.spans) == uncut_frames(tape, start, @frames, end)
+    }
+  }
+
   var spans = List<Span>(), ended_takes = List<Take>()
   var so_far = before, done: Size = 0
-  for sound in @sounds {
+  for i, sound in @sounds {
+    invariant done == end_of(@sounds, i)
+    invariant every tape: Tape {
+      if @follows(before, tape, minimum) {
+        so_far == tape.tally_at(start + done)
+          and frames_in(spans) == uncut_frames(tape, start, done, end)
+      }
+    }
+
+    prove every tape: Tape {
+      if @follows(before, tape, minimum) { is_placed_sound(self, i, tape, start) }
+    } by {
+      place_sound(self, i, tape, start)
+    }
+
     is_cut = is_long(so_far.open_silence + sound.start - done, minimum)
     if is_cut and so_far.last_take() is some(ended) { ended_takes.push(ended) }
     spans.push(if is_cut { sound } else { Span { start: done, end: sound.end } })
     so_far = so_far.after(summary_through(done, sound), minimum)
     done = sound.end
+  }
+
+  prove every tape: Tape {
+    if @follows(before, tape, minimum) { are_placed_ends(self, tape, start) }
+  } by {
+    place_ends(self, tape, start)
   }
 
   if not is_long(so_far.open_silence + @frames - done, minimum) {
@@ -210,6 +244,22 @@ pub fn Scan.place(self, before: Tally, minimum: Minimum) -> Placement {
   lead = @sounds.first()?.start else @frames
   provisional = if is_long(before.open_silence + lead, minimum) { 0 } else { before.open_silence }
   Placement { at: before.kept + provisional, spans, ended_takes }
+}
+
+// Says whether this scan and the tally before it are both true of the tape.
+pub spec fn Scan.follows(self, before: Tally, tape: Tape, minimum: Int) -> Bool {
+  tape.minimum == minimum
+    and @describes(tape, before.frames())
+    and before == tape.tally_at(before.frames())
+}
+
+pub spec fn frames_in(spans: [Span]) -> [Int] {
+  spans.flat_map(span => range_list(span.start, span.end))
+}
+
+// Of a block's first `count` frames, those that the tape's first `known` don't show to be cut.
+pub spec fn uncut_frames(tape: Tape, start: Int, count: Int, known: Int) -> [Int] {
+  range_list(0, count).filter(frame => not tape.is_cut_by(start + frame, known))
 }
 
 spec fn covers(spans: [Span], sounds: [Span]) -> Bool {

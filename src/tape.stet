@@ -23,6 +23,18 @@ pub spec fn Tape.is_one_sound(self, from: Int, to: Int) -> Bool {
     and every at in from..to { at + @minimum > to or not @is_silent(at, at + @minimum) }
 }
 
+// Says whether the first `known` frames show this one to be in a silence that reaches the minimum.
+pub spec fn Tape.is_cut_by(self, at: Int, known: Int) -> Bool {
+  any from in 0..at + 1 {
+    at < from + @minimum <= known and @is_silent(from, from + @minimum)
+  }
+}
+
+// Counts the frames before `end` that the first `known` don't show to be cut.
+pub spec fn Tape.kept_before(self, end: Int, known: Int) -> Int {
+  range_list(0, end).count(at => not @is_cut_by(at, known))
+}
+
 // The tally of one thread that has gone through the first `end` frames, one at a time.
 pub spec fn Tape.tally_at(self, end: Int) -> Tally {
   require end <= @frames()

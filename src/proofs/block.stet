@@ -10,3 +10,88 @@ proof fn slice_is_heard_alike(rule: Rule, samples: [u8], span: Span) {
     }
   }
 }
+
+// The frames from `from` up to `to` are cut, and those from there up to `end` aren't.
+proof fn extend_uncut(tape: Tape, start: Int, from: Int, to: Int, end: Int, known: Int) {
+  require 0 <= from <= to <= end
+  require every at in start + from..start + to { tape.is_cut_by(at, known) }
+  require every at in start + to..start + end { not tape.is_cut_by(at, known) }
+  decreases end
+  claim uncut_frames(tape, start, end, known)
+    == uncut_frames(tape, start, from, known) + range_list(to, end)
+
+  if end > from {
+    extend_uncut(tape, start, from, min(to, end - 1), end - 1, known)
+  }
+}
+
+// What `place` does with a sound, and with the silence before it, is right.
+spec fn is_placed_sound(scan: Scan, i: Int, tape: Tape, start: Int) -> Bool {
+  require 0 <= i < scan.sounds.size, scan.describes(tape, start)
+
+  (sound, done, known) = (scan.sounds[i], end_of(scan.sounds, i), start + scan.frames)
+  sound.end <= scan.frames and done <= sound.start and {
+    so_far = tape.tally_at(start + done)
+    from = if so_far.open_silence + sound.start - done >= tape.minimum { sound.start } else { done }
+    tape.has_summary(start + done, summary_through(done, sound))
+      and uncut_frames(tape, start, sound.end, known)
+        == uncut_frames(tape, start, done, known) + range_list(from, sound.end)
+  }
+}
+
+proof fn sounds_are_in_block(scan: Scan, i: Int, tape: Tape, start: Int) {
+  require 0 <= i < scan.sounds.size, scan.describes(tape, start)
+  decreases scan.sounds.size - i
+  claim scan.sounds[i].end <= scan.frames
+
+  if i + 1 < scan.sounds.size { sounds_are_in_block(scan, i + 1, tape, start) }
+}
+
+proof fn place_sound(scan: Scan, i: Int, tape: Tape, start: Int) {
+  require 0 <= i < scan.sounds.size, scan.describes(tape, start)
+  claim is_placed_sound(scan, i, tape, start)
+
+  (sound, done, known) = (scan.sounds[i], end_of(scan.sounds, i), start + scan.frames)
+  sounds_are_in_block(scan, i, tape, start)
+  gap_start = start + done - tape.tally_at(start + done).open_silence
+  open_silence_is_whole(tape, start + done)
+  silence_is_judged_whole(tape, gap_start, start + sound.start, known)
+  sound_is_kept(tape, start + sound.start, start + sound.end, known)
+  sound_has_summary(tape, start + done, summary_through(done, sound))
+  from = if start + sound.start - gap_start >= tape.minimum { sound.start } else { done }
+  extend_uncut(tape, start, done, from, sound.end, known)
+}
+
+// What `place` does with the silence at each end of the block is right.
+spec fn are_placed_ends(scan: Scan, tape: Tape, start: Int) -> Bool {
+  require scan.describes(tape, start)
+
+  (done, known) = (end_of(scan.sounds, scan.sounds.size), start + scan.frames)
+  before = tape.tally_at(start)
+  lead = scan.sounds.first()?.start else scan.frames
+  is_lead_cut = before.open_silence + lead >= tape.minimum
+  is_tail_cut = tape.tally_at(start + done).open_silence + scan.frames - done >= tape.minimum
+  tape.kept_before(start, known)
+      == before.kept + (if is_lead_cut { 0 } else { before.open_silence })
+    and uncut_frames(tape, start, scan.frames, known)
+      == uncut_frames(tape, start, done, known)
+        + range_list(if is_tail_cut { scan.frames } else { done }, scan.frames)
+}
+
+proof fn place_ends(scan: Scan, tape: Tape, start: Int) {
+  require scan.describes(tape, start)
+  claim are_placed_ends(scan, tape, start)
+
+  (done, known) = (end_of(scan.sounds, scan.sounds.size), start + scan.frames)
+  lead = scan.sounds.first()?.start else scan.frames
+  if scan.sounds.size > 0 { sounds_are_in_block(scan, 0, tape, start) }
+  open_silence_is_whole(tape, start)
+  tally_counts_kept(tape, start, known)
+  silence_is_judged_whole(tape, start - tape.tally_at(start).open_silence, start + lead, known)
+
+  tail_start = start + done - tape.tally_at(start + done).open_silence
+  open_silence_is_whole(tape, start + done)
+  silence_is_judged_whole(tape, tail_start, known, known)
+  from = if known - tail_start >= tape.minimum { scan.frames } else { done }
+  extend_uncut(tape, start, done, from, scan.frames, known)
+}

@@ -58,3 +58,44 @@ pub proof fn summaries_join(tape: Tape, start: Int, a: Summary, b: Summary) {
   require tape.has_summary(start, a), tape.has_summary(start + a.frames(), b)
   claim tape.has_summary(start, a.join(b, tape.minimum))
 }
+
+// A silence with sound or an end on each side is cut whole or not at all.
+pub proof fn silence_is_judged_whole(tape: Tape, from: Int, to: Int, known: Int) {
+  require 0 <= from <= to <= known, tape.is_silent(from, to)
+  require from == 0 or tape.is_loud(from - 1), to == known or tape.is_loud(to)
+
+  spec is_long = to - from >= tape.minimum
+  claim every at in from..to { tape.is_cut_by(at, known) == is_long }
+  claim every at in from..=to {
+    tape.kept_before(at, known)
+      == tape.kept_before(from, known) + if is_long { 0 } else { at - from }
+  }
+
+  prove every at in from..to { tape.is_cut_by(at, known) == is_long } by {
+    window = min(at, to - tape.minimum)
+    prove if is_long { tape.is_silent(window, window + tape.minimum) }
+  }
+}
+
+pub proof fn sound_is_kept(tape: Tape, from: Int, to: Int, known: Int) {
+  require tape.is_one_sound(from, to)
+  claim every at in from..to { not tape.is_cut_by(at, known) }
+}
+
+// What a tally counts as kept stays so, whatever follows.
+pub proof fn tally_counts_kept(tape: Tape, end: Int, known: Int) {
+  require 0 <= end <= known <= tape.frames()
+  decreases end
+
+  spec tally = tape.tally_at(end)
+  claim tape.kept_before(end - tally.open_silence, known) == tally.kept
+
+  if end > 0 {
+    tally_counts_kept(tape, end - 1, known)
+    if tape.is_loud(end - 1) {
+      open_silence_is_whole(tape, end - 1)
+      silence_is_judged_whole(tape, end - 1 - tape.tally_at(end - 1).open_silence, end - 1, known)
+      prove not tape.is_cut_by(end - 1, known)
+    }
+  }
+}

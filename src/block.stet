@@ -19,7 +19,8 @@ pub data Span { start: Size, end: Size } where start <= end
 
 // Each of `sounds` begins and ends with a loud frame, and a long silence separates it from the
 // next.
-pub type Scan { frames: Size, sounds: List<Span> }
+pub type Scan { pub readonly frames: Size, sounds: List<Span> }
+  claim every sound in @sounds { sound.end <= @frames }
 
 // `spans` go side by side in the output, from frame `at`. `ended_takes` are those whose successor
 // begins in this block.
@@ -194,6 +195,7 @@ pub fn Scan.place(self, before: Tally, minimum: Minimum) -> Placement {
   // It never writes over a frame that's known to be kept, and it leaves out none of its sounds.
   claim before.kept <= result.at <= before.kept + before.open_silence
   claim covers(result.spans, @sounds)
+  claim are_in_order(result.spans) and every span in result.spans { span.end <= @frames }
 
   // It writes just the frames that aren't known to be cut, in order, and after all the earlier
   // ones.
@@ -210,6 +212,7 @@ pub fn Scan.place(self, before: Tally, minimum: Minimum) -> Placement {
   var so_far = before, done: Size = 0
   for i, sound in @sounds {
     invariant done == end_of(@sounds, i)
+    invariant are_in_order(spans) and end_of(spans, spans.size) == done
     invariant every tape: Tape {
       if @follows(before, tape, minimum) {
         so_far == tape.tally_at(start + done)
@@ -267,14 +270,37 @@ spec fn covers(spans: [Span], sounds: [Span]) -> Bool {
     and every i, sound in sounds { spans[i].start <= sound.start and sound.end <= spans[i].end }
 }
 
+pub spec fn are_in_order(spans: [Span]) -> Bool {
+  every i in 0..spans.size { end_of(spans, i) <= spans[i].start }
+}
+
 // Moves the spans together at the front of the block, and returns their size in bytes.
 pub fn Rule.pack(self, edit samples: [u8], spans: [Span]) -> Size {
+  proved require are_in_order(spans),
+    every span in spans { span.end * @frame_bytes <= samples.size }
+  claim result <= samples.size and samples[..result] == @bytes_in(old samples, frames_in(spans))
+
   var packed: Size = 0
-  for span in spans {
+  for i, span in spans {
+    spec untouched = end_of(spans, i) * @frame_bytes
+
+    invariant packed <= untouched and packed <= samples.size
+    invariant every at in untouched..samples.size { samples[at] == (old samples)[at] }
+    invariant samples[..packed] == @bytes_in(old samples, frames_in(spans[..i]))
+
     (from, size) = (span.start * @frame_bytes, (span.end - span.start) * @frame_bytes)
+    proof span_has_bytes(self, old samples, span.start, span.end)
     if from != packed { samples.copy_items(from, packed, size) }
     packed += size
   }
 
   packed
+}
+
+// The bytes of these frames, side by side.
+pub spec fn Rule.bytes_in(self, samples: [u8], frames: [Int]) -> [u8] {
+  frames.flat_map(frame => {
+    (from, to) = (frame * @frame_bytes, (frame + 1) * @frame_bytes)
+    if 0 <= from <= to <= samples.size { samples[from..to] } else { [] }
+  })
 }

@@ -39,20 +39,11 @@ spec fn is_placed_sound(scan: Scan, i: Int, tape: Tape, start: Int) -> Bool {
   }
 }
 
-proof fn sounds_are_in_block(scan: Scan, i: Int, tape: Tape, start: Int) {
-  require 0 <= i < scan.sounds.size, scan.describes(tape, start)
-  decreases scan.sounds.size - i
-  claim scan.sounds[i].end <= scan.frames
-
-  if i + 1 < scan.sounds.size { sounds_are_in_block(scan, i + 1, tape, start) }
-}
-
 proof fn place_sound(scan: Scan, i: Int, tape: Tape, start: Int) {
   require 0 <= i < scan.sounds.size, scan.describes(tape, start)
   claim is_placed_sound(scan, i, tape, start)
 
   (sound, done, known) = (scan.sounds[i], end_of(scan.sounds, i), start + scan.frames)
-  sounds_are_in_block(scan, i, tape, start)
   gap_start = start + done - tape.tally_at(start + done).open_silence
   open_silence_is_whole(tape, start + done)
   silence_is_judged_whole(tape, gap_start, start + sound.start, known)
@@ -84,7 +75,6 @@ proof fn place_ends(scan: Scan, tape: Tape, start: Int) {
 
   (done, known) = (end_of(scan.sounds, scan.sounds.size), start + scan.frames)
   lead = scan.sounds.first()?.start else scan.frames
-  if scan.sounds.size > 0 { sounds_are_in_block(scan, 0, tape, start) }
   open_silence_is_whole(tape, start)
   tally_counts_kept(tape, start, known)
   silence_is_judged_whole(tape, start - tape.tally_at(start).open_silence, start + lead, known)
@@ -94,4 +84,13 @@ proof fn place_ends(scan: Scan, tape: Tape, start: Int) {
   silence_is_judged_whole(tape, tail_start, known, known)
   from = if known - tail_start >= tape.minimum { scan.frames } else { done }
   extend_uncut(tape, start, done, from, scan.frames, known)
+}
+
+proof fn span_has_bytes(rule: Rule, samples: [u8], start: Int, end: Int) {
+  require 0 <= start <= end, end * rule.frame_bytes <= samples.size
+  decreases end
+  claim rule.bytes_in(samples, range_list(start, end))
+    == samples[start * rule.frame_bytes..end * rule.frame_bytes]
+
+  if start < end { span_has_bytes(rule, samples, start, end - 1) }
 }

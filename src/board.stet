@@ -29,6 +29,13 @@ pub port type Ring {
   written: Size = 0,  // Every block before this one has been written.
   changed: tasks.Notify,
 } where window >= 1, slots.size == 2 * window
+  claim @written <= @claimed <= min(@blocks, @written + @window)
+  // Each block that's in hand has its slot, and so do the `window` blocks before them.
+  claim every block in max(@claimed - 2 * @window, 0)..@claimed {
+    slot_in(@slots, block) is not none
+  }
+  // The count of written blocks doesn't lag, which would leave a worker waiting for good.
+  claim @written == @claimed or not is_marked(@slots, @written)
 
 pub locked port Board = Ring
 
@@ -91,6 +98,21 @@ internal fn Ring.written_count(self) -> Size { @written }
 
 // Returns none while the window is full.
 internal fn Ring.try_claim(edit self) -> Claim? {
+  // Each block is given out once, in order, and with nothing published for it.
+  claim match result {
+    some(:block(block)) => block == old @claimed
+      and @claimed == block + 1
+      and slot_in(@slots, block) == Slot { block }
+    some(:all_claimed) => @claimed == old @claimed and @claimed == @blocks
+    none => @claimed == old @claimed and @claimed == @written + @window
+  }
+
+  // The slot that it reuses is out of every look-back's reach.
+  claim @written == old @written
+  claim every block in max(@written - @window, 0)..old @claimed {
+    slot_in(@slots, block) == slot_in(old @slots, block)
+  }
+
   block = @claimed
   if block == @blocks { return :all_claimed }
   if block >= @written + @window { return none }
@@ -99,14 +121,31 @@ internal fn Ring.try_claim(edit self) -> Claim? {
   :block(block)
 }
 
-internal fn Ring.status(self, block: Size) -> Status? { @slot(block).status }
+internal fn Ring.status(self, block: Size) -> Status? {
+  claim slot_in(@slots, block) is some(slot) and result == slot.status
+
+  @slot(block).status
+}
 
 internal fn Ring.publish(edit self, block: Size, status: Status) {
+  claim slot_in(old @slots, block) is some(slot)
+    and slot_in(@slots, block) == Slot { ..slot, status }
+  claim agree_except(@slots, old @slots, block)
+  claim @claimed == old @claimed and @written == old @written
+
   @slot(block).status = status
   @changed.wake_all()
 }
 
 internal fn Ring.mark_written(edit self, block: Size) {
+  claim slot_in(old @slots, block) is some(slot)
+    and slot_in(@slots, block) == Slot { ..slot, is_written: true }
+  claim agree_except(@slots, old @slots, block)
+  claim @claimed == old @claimed and @written >= old @written
+
+  // The count never passes a block that's still being written.
+  claim every passed in old @written..@written { is_marked(@slots, passed) }
+
   @slot(block).is_written = true
   while @written < @claimed and @slot(@written).is_written { @written += 1 }
   @changed.wake_all()
@@ -115,4 +154,17 @@ internal fn Ring.mark_written(edit self, block: Size) {
 fn Ring.slot(self, block: Size) -> edit Slot {
   if edit @slots[block % @slots.size] is some(slot) and slot.block == block { return slot }
   panic("a block's slot isn't reused while a worker can reach it")
+}
+
+spec fn slot_in(slots: [Slot?], block: Int) -> Slot? {
+  if block < 0 or slots.is_empty() { return none }
+  if slots[block % slots.size] is some(slot) and slot.block == block { slot } else { none }
+}
+
+spec fn is_marked(slots: [Slot?], block: Int) -> Bool {
+  slot_in(slots, block) is some(slot) and slot.is_written
+}
+
+spec fn agree_except(a: [Slot?], b: [Slot?], block: Int) -> Bool {
+  every other: Size { other == block or slot_in(a, other) == slot_in(b, other) }
 }

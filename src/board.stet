@@ -8,6 +8,7 @@
 // block can always go on.
 import tasks
 import ./tally { Minimum, Summary, Tally }
+import ./tape { Blocks, silence_has_summary, summaries_join }
 
 // A settled block has the tally from the start of the recording to its own end.
 type Status = summarized(Summary) | settled(Tally)
@@ -53,11 +54,51 @@ pub fn claim_block() -> Size? {
 
 // Settles a claimed block, and returns the tally of all the blocks before it.
 pub fn look_back(block: Size, summary: Summary, minimum: Minimum) -> Tally {
+  // If all that it's told of a tape is true, then so are its answer and all that it publishes.
+  claim every blocks: Blocks {
+    if succeeds and was_told_truth(blocks, block, summary, minimum) {
+      result == blocks.tally_before(block)
+    }
+  }
+
+  claim before Board.publish(published, status) {
+    published == block and every blocks: Blocks {
+      if was_told_truth(blocks, block, summary, minimum) { status.is_true_of(blocks, block) }
+    }
+  }
+
+  // Later blocks never wait for this one's look-back, and find it settled once that's done.
+  claim before wait_for_status(_) { Board.publish called }
+  claim if succeeds {
+    last Board.publish(_, status) returned _ and status is :settled(_)
+  }
+
   Board.publish(block, :summarized(summary))
   var settled = Tally {}, between = Summary {}
+  prove every blocks: Blocks { blocks.have_summary(block, block, between) } by {
+    silence_has_summary(blocks.tape, blocks.start(block), 0)
+  }
+
   for earlier in reverse 0..block {
-    match wait_for(() => Board.status(earlier)) {
-      :summarized(stretch) => between = stretch.join(between, minimum)
+    invariant settled == Tally {}
+    invariant every blocks: Blocks {
+      if was_told_truth(blocks, block, summary, minimum) {
+        blocks.have_summary(earlier, block, between)
+      }
+    }
+
+    match wait_for_status(earlier) {
+      :summarized(stretch) => {
+        prove every blocks: Blocks {
+          if was_told_truth(blocks, block, summary, minimum) {
+            blocks.have_summary(earlier, block, stretch.join(between, minimum))
+          }
+        } by {
+          summaries_join(blocks.tape, blocks.start(earlier), stretch, between)
+        }
+
+        between = stretch.join(between, minimum)
+      }
       :settled(found) => {
         settled = found
         break
@@ -70,8 +111,31 @@ pub fn look_back(block: Size, summary: Summary, minimum: Minimum) -> Tally {
   before
 }
 
+fn wait_for_status(block: Size) -> Status {
+  claim before Board.status(asked) { asked == block }
+
+  wait_for(() => Board.status(block))
+}
+
+spec fn Status.is_true_of(self, blocks: Blocks, block: Int) -> Bool {
+  match self {
+    :summarized(summary) => blocks.have_summary(block, block + 1, summary)
+    :settled(tally) => tally == blocks.tally_before(block + 1)
+  }
+}
+
+spec fn was_told_truth(blocks: Blocks, block: Int, summary: Summary, minimum: Int) -> Bool {
+  blocks.tape.minimum == minimum
+    and blocks.have_summary(block, block + 1, summary)
+    and every wait_for_status(earlier) returned status { status.is_true_of(blocks, earlier) }
+}
+
 // Waits until every block before this one has been written.
 pub fn wait_for_writes_before(block: Size) {
+  claim if succeeds {
+    any Board.written_count() returned count { count >= block }
+  }
+
   if not Board.notifier().wait_until(forever, () => Board.written_count() >= block) {
     fail Stopped {}
   }

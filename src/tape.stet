@@ -78,3 +78,16 @@ pub spec fn Tape.has_summary(self, start: Int, summary: Summary) -> Bool {
     })
     and @tally_at(start).after(summary, @minimum) == @tally_at(end)
 }
+
+// A tape that's divided into blocks, of which the last may be short.
+pub spec data Blocks { tape: Tape, block_frames: Int } where block_frames >= 1
+
+// Where a block begins, which is also where the one before it ends.
+pub spec fn Blocks.start(self, block: Int) -> Int { min(block * @block_frames, @tape.frames()) }
+
+pub spec fn Blocks.tally_before(self, block: Int) -> Tally { @tape.tally_at(@start(block)) }
+
+// Says whether a summary is true of the blocks from `from` up to `to`.
+pub spec fn Blocks.have_summary(self, from: Int, to: Int, summary: Summary) -> Bool {
+  summary.frames() == @start(to) - @start(from) and @tape.has_summary(@start(from), summary)
+}

@@ -3,8 +3,8 @@
 import ./pcm { Channels, Decibels, Encoding, Gate }
 import ./tally { Minimum, Summary, Take, Tally, is_long }
 import ./tape {
-  Tape, open_silence_is_whole, silence_has_summary, silence_is_judged_whole, sound_has_summary,
-  sound_is_kept, summaries_join, tally_counts_kept,
+  Tape, long_silence_ends_take, open_silence_is_whole, silence_has_summary, silence_is_judged_whole,
+  sound_has_summary, sound_is_kept, summaries_join, tally_counts_kept,
 }
 
 part proofs/block
@@ -208,6 +208,11 @@ pub fn Scan.place(self, before: Tally, minimum: Minimum) -> Placement {
     }
   }
 
+  // It lists each take whose successor begins in this block, in order, and each is right.
+  claim every tape: Tape {
+    if @follows(before, tape, minimum) { are_ended_takes(result.ended_takes, tape, start, end) }
+  }
+
   var spans = List<Span>(), ended_takes = List<Take>()
   var so_far = before, done: Size = 0
   for i, sound in @sounds {
@@ -217,6 +222,7 @@ pub fn Scan.place(self, before: Tally, minimum: Minimum) -> Placement {
       if @follows(before, tape, minimum) {
         so_far == tape.tally_at(start + done)
           and frames_in(spans) == uncut_frames(tape, start, done, end)
+          and are_ended_takes(ended_takes, tape, start, start + done)
       }
     }
 
@@ -263,6 +269,13 @@ pub spec fn frames_in(spans: [Span]) -> [Int] {
 // Of a block's first `count` frames, those that the tape's first `known` don't show to be cut.
 pub spec fn uncut_frames(tape: Tape, start: Int, count: Int, known: Int) -> [Int] {
   range_list(0, count).filter(frame => not tape.is_cut_by(start + frame, known))
+}
+
+// Says whether these are all the takes whose successors' first sounds are between two frames.
+pub spec fn are_ended_takes(takes: [Take], tape: Tape, from: Int, to: Int) -> Bool {
+  first = tape.takes_ended_by(from)
+  takes.size == tape.takes_ended_by(to) - first
+    and every i, row in takes { row.index == first + i and tape.has_take(row) }
 }
 
 spec fn covers(spans: [Span], sounds: [Span]) -> Bool {

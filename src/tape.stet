@@ -1,5 +1,5 @@
 // What the rules mean, for claims to use. It sees a whole recording at once, and is never built.
-import ./tally { Summary, Tally }
+import ./tally { Summary, Take, Tally, Totals }
 
 part proofs/tape
 
@@ -35,6 +35,42 @@ pub spec fn Tape.kept_before(self, end: Int, known: Int) -> Int {
   range_list(0, end).count(at => not @is_cut_by(at, known))
 }
 
+// Says whether a frame belongs in the condensed file.
+pub spec fn Tape.is_kept(self, at: Int) -> Bool {
+  0 <= at < @frames() and not @is_cut_by(at, @frames())
+}
+
+// Where a kept frame belongs in the condensed file.
+pub spec fn Tape.position(self, at: Int) -> Int { @kept_before(at, @frames()) }
+
+// Counts the runs of kept frames that begin before `end`.
+pub spec fn Tape.takes_before(self, end: Int) -> Int {
+  range_list(0, end).count(at => @is_kept(at) and not @is_kept(at - 1))
+}
+
+// Says whether a take is a whole run of kept frames, with the right number and output position.
+pub spec fn Tape.has_take(self, row: Take) -> Bool {
+  (start, end) = (row.source_start, row.source_start + row.frames)
+  start < end
+    and (every at in start..end { @is_kept(at) })
+    and not @is_kept(start - 1)
+    and not @is_kept(end)
+    and row.output_start == @position(start)
+    and row.index == @takes_before(start)
+}
+
+// Says whether these are the counts of the whole tape, with the last of its takes.
+pub spec fn Tape.has_totals(self, totals: Totals) -> Bool {
+  takes = @takes_before(@frames())
+  totals.kept == @position(@frames())
+    and totals.kept + totals.removed == @frames()
+    and if totals.last_take is some(last) {
+      @has_take(last) and last.index == takes - 1
+    } else {
+      takes == 0
+    }
+}
+
 // The tally of one thread that has gone through the first `end` frames, one at a time.
 pub spec fn Tape.tally_at(self, end: Int) -> Tally {
   require end <= @frames()
@@ -64,6 +100,11 @@ pub spec fn Tape.tally_at(self, end: Int) -> Tally {
   }
 }
 
+// Counts the takes that a thread has left behind at this point, which is all but its latest.
+pub spec fn Tape.takes_ended_by(self, end: Int) -> Int {
+  max(@tally_at(min(end, @frames())).takes - 1, 0)
+}
+
 // Says whether a summary is true of the stretch that begins at `start`. It has the silence at each
 // end, and it takes the tally at the start of the stretch to the tally at its end.
 pub spec fn Tape.has_summary(self, start: Int, summary: Summary) -> Bool {
@@ -90,4 +131,26 @@ pub spec fn Blocks.tally_before(self, block: Int) -> Tally { @tape.tally_at(@sta
 // Says whether a summary is true of the blocks from `from` up to `to`.
 pub spec fn Blocks.have_summary(self, from: Int, to: Int, summary: Summary) -> Bool {
   summary.frames() == @start(to) - @start(from) and @tape.has_summary(@start(from), summary)
+}
+
+// The takes fill the condensed file from its start to its end, with no gap or overlap.
+pub proof fn takes_leave_no_gap(tape: Tape, a: Take, b: Take) {
+  require tape.has_take(a), tape.has_take(b)
+  claim if a.index == 0 { a.output_start == 0 }
+  claim if b.index == a.index + 1 { b.output_start == a.output_start + a.frames }
+  claim if b.index == tape.takes_before(tape.frames()) - 1 {
+    b.output_start + b.frames == tape.position(tape.frames())
+  }
+
+  across_take(tape, a)
+  across_take(tape, b)
+  between_takes(tape, 0, a.source_start)
+  a_end = a.source_start + a.frames
+  if a_end <= b.source_start {
+    between_takes(tape, a_end, b.source_start)
+  } else {
+    between_takes(tape, b.source_start, a_end)
+  }
+
+  between_takes(tape, b.source_start + b.frames, tape.frames())
 }

@@ -34,6 +34,10 @@ spec fn is_placed_sound(scan: Scan, i: Int, tape: Tape, start: Int) -> Bool {
     so_far = tape.tally_at(start + done)
     from = if so_far.open_silence + sound.start - done >= tape.minimum { sound.start } else { done }
     tape.has_summary(start + done, summary_through(done, sound))
+      and (if so_far.open_silence + sound.start - done >= tape.minimum
+          and so_far.last_take() is some(ended) {
+            tape.has_take(ended)
+          })
       and uncut_frames(tape, start, sound.end, known)
         == uncut_frames(tape, start, done, known) + range_list(from, sound.end)
   }
@@ -51,6 +55,9 @@ proof fn place_sound(scan: Scan, i: Int, tape: Tape, start: Int) {
   sound_has_summary(tape, start + done, summary_through(done, sound))
   from = if start + sound.start - gap_start >= tape.minimum { sound.start } else { done }
   extend_uncut(tape, start, done, from, sound.end, known)
+  if start + sound.start - gap_start >= tape.minimum {
+    long_silence_ends_take(tape, start + done, start + sound.start)
+  }
 }
 
 // What `place` does with the silence at each end of the block is right.
@@ -64,6 +71,7 @@ spec fn are_placed_ends(scan: Scan, tape: Tape, start: Int) -> Bool {
   is_tail_cut = tape.tally_at(start + done).open_silence + scan.frames - done >= tape.minimum
   tape.kept_before(start, known)
       == before.kept + (if is_lead_cut { 0 } else { before.open_silence })
+    and tape.takes_ended_by(known) == tape.takes_ended_by(start + done)
     and uncut_frames(tape, start, scan.frames, known)
       == uncut_frames(tape, start, done, known)
         + range_list(if is_tail_cut { scan.frames } else { done }, scan.frames)
@@ -79,6 +87,7 @@ proof fn place_ends(scan: Scan, tape: Tape, start: Int) {
   tally_counts_kept(tape, start, known)
   silence_is_judged_whole(tape, start - tape.tally_at(start).open_silence, start + lead, known)
 
+  silence_has_summary(tape, start + done, scan.frames - done)
   tail_start = start + done - tape.tally_at(start + done).open_silence
   open_silence_is_whole(tape, start + done)
   silence_is_judged_whole(tape, tail_start, known, known)

@@ -99,3 +99,100 @@ pub proof fn tally_counts_kept(tape: Tape, end: Int, known: Int) {
     }
   }
 }
+
+// Across frames that are all kept or all cut, a take can begin only at the first.
+proof fn takes_across(tape: Tape, from: Int, to: Int, is_kept: Bool) {
+  require 0 <= from <= to, every at in from..to { tape.is_kept(at) == is_kept }
+  decreases to
+  claim tape.takes_before(to)
+    == tape.takes_before(from) + Int(from < to and is_kept and not tape.is_kept(from - 1))
+
+  if from < to { takes_across(tape, from, to - 1, is_kept) }
+}
+
+// Says whether a tally's latest take is right, as far as it's known to reach.
+spec fn has_last_take(tape: Tape, tally: Tally) -> Bool {
+  end = tally.kept + tally.removed
+  start = end - tally.last_take_frames
+  tape.takes_before(end) == tally.takes
+    and if tally.takes == 0 {
+      end == 0
+    } else {
+      (every at in start..end { tape.is_kept(at) })
+        and not tape.is_kept(start - 1)
+        and tape.position(start) == tally.kept - tally.last_take_frames
+        and tape.takes_before(start) == tally.takes - 1
+    }
+}
+
+proof fn tally_has_last_take(tape: Tape, end: Int) {
+  require 0 <= end <= tape.frames()
+  decreases end
+  claim has_last_take(tape, tape.tally_at(end))
+
+  if end > 0 {
+    tally_has_last_take(tape, end - 1)
+    if tape.is_loud(end - 1) {
+      gap = tape.tally_at(end - 1).open_silence
+      open_silence_is_whole(tape, end - 1)
+      tally_counts_kept(tape, end - 1, tape.frames())
+      silence_is_judged_whole(tape, end - 1 - gap, end - 1, tape.frames())
+      takes_across(tape, end - 1 - gap, end - 1, gap < tape.minimum)
+      prove tape.is_kept(end - 1)
+      takes_across(tape, end - 1, end, true)
+    }
+  }
+}
+
+// A take is over once the silence after it reaches the minimum.
+pub proof fn long_silence_ends_take(tape: Tape, from: Int, to: Int) {
+  require 0 <= from <= to <= tape.frames(), tape.is_silent(from, to)
+
+  spec tally = tape.tally_at(from)
+
+  require tally.open_silence + to - from >= tape.minimum
+
+  claim if tally.last_take() is some(ended) { tape.has_take(ended) }
+
+  end = from - tally.open_silence
+  tally_has_last_take(tape, from)
+  open_silence_is_whole(tape, from)
+  prove tape.is_silent(end, end + tape.minimum)
+  prove not tape.is_kept(end)
+}
+
+pub proof fn tape_has_totals(tape: Tape) {
+  claim tape.has_totals(tape.tally_at(tape.frames()).finish(tape.minimum))
+
+  end = tape.frames()
+  gap = tape.tally_at(end).open_silence
+  tally_has_last_take(tape, end)
+  open_silence_is_whole(tape, end)
+  tally_counts_kept(tape, end, end)
+  silence_is_judged_whole(tape, end - gap, end, end)
+  takes_across(tape, end - gap, end, gap < tape.minimum)
+}
+
+// Nothing is kept between two takes.
+proof fn between_takes(tape: Tape, from: Int, to: Int) {
+  require 0 <= from <= to <= tape.frames()
+  decreases to
+  claim tape.takes_before(from) <= tape.takes_before(to)
+  claim if tape.takes_before(from) == tape.takes_before(to)
+      and (from == 0 or not tape.is_kept(from)) {
+    tape.position(from) == tape.position(to) and every at in from..to { not tape.is_kept(at) }
+  }
+
+  if from < to { between_takes(tape, from, to - 1) }
+}
+
+proof fn across_take(tape: Tape, row: Take) {
+  require tape.has_take(row)
+
+  spec end = row.source_start + row.frames
+  claim end <= tape.frames() and tape.takes_before(end) == row.index + 1
+  claim tape.position(end) == row.output_start + row.frames
+
+  prove tape.is_kept(end - 1)
+  takes_across(tape, row.source_start, end, true)
+}

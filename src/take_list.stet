@@ -15,17 +15,30 @@ pub fn Layout.new(recording_frames: Size, rate: Rate) -> Layout {
 }
 
 // Returns the offset of a take's line, which is also the size of a list of that many takes.
-pub fn Layout.offset(self, index: Size) -> Size { (1 + index) * (headings.size * @cell_width + 1) }
+pub fn Layout.offset(self, index: Size) -> Size {
+  claim result == (1 + index) * @line_bytes()
+
+  (1 + index) * (headings.size * @cell_width + 1)
+}
 
 pub fn Layout.header(self) -> Text {
+  claim result.size == @offset(0)
+
   var text = ""
   for heading in headings { @add_cell(edit text, heading) }
   text + "\n"
 }
 
 pub fn Layout.lines(self, takes: [Take]) -> Text {
+  // Each line fills just its own place, and begins with its take's numbers.
+  claim result.size == takes.size * @line_bytes()
+  claim every i, row in takes { appears_at(result, @number_cells(row), i * @line_bytes()) }
+
   var text = ""
-  for row in takes {
+  for done, row in takes {
+    invariant text.size == done * @line_bytes()
+    invariant every i in 0..done { appears_at(text, @number_cells(takes[i]), i * @line_bytes()) }
+
     for number in [row.index + 1, row.source_start, row.output_start, row.frames] {
       @add_cell(edit text, "{number}")
     }
@@ -42,9 +55,23 @@ pub fn Layout.lines(self, takes: [Take]) -> Text {
 
 fn Layout.add_cell(self, edit text: Text, cell: Str) {
   require cell.size < @cell_width
+  claim text == old text + @padded(cell)
 
   for _ in cell.size..@cell_width { text.push(' ') }
   text.add(cell)
+}
+
+pub spec fn Layout.line_bytes(self) -> Int { 6 * @cell_width + 1 }
+
+spec fn Layout.number_cells(self, row: Take) -> [u8] {
+  @padded(signed_decimal(row.index + 1))
+    + @padded(signed_decimal(row.source_start))
+    + @padded(signed_decimal(row.output_start))
+    + @padded(signed_decimal(row.frames))
+}
+
+spec fn Layout.padded(self, cell: [u8]) -> [u8] {
+  repeated_byte(' ', max(@cell_width - cell.size, 0)) + cell
 }
 
 test "a list, worked by hand" {

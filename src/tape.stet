@@ -154,3 +154,55 @@ pub proof fn takes_leave_no_gap(tape: Tape, a: Take, b: Take) {
 
   between_takes(tape, b.source_start + b.frames, tape.frames())
 }
+
+// Says whether a block writes this frame, for good or provisionally.
+pub spec fn Blocks.writes(self, block: Int, at: Int) -> Bool {
+  0 <= @start(block) <= at < @start(block + 1) and not @tape.is_cut_by(at, @start(block + 1))
+}
+
+// Where a block writes a frame. It knows the tape only as far as its own end.
+pub spec fn Blocks.position(self, block: Int, at: Int) -> Int {
+  @tape.kept_before(at, @start(block + 1))
+}
+
+// How many blocks a block waits for before it writes.
+pub spec fn Blocks.awaited_by(self, block: Int) -> Int {
+  latest = @tally_before(block + 1).last_take() else return 0
+  latest.source_start / @block_frames
+}
+
+// A kept frame is written at its final place, however little of the tape is known by then.
+pub proof fn kept_frame_is_in_place(tape: Tape, at: Int, known: Int) {
+  require tape.is_kept(at), at < known <= tape.frames()
+  claim not tape.is_cut_by(at, known) and tape.kept_before(at, known) == tape.position(at)
+
+  written_position(tape, at, known)
+  written_position(tape, at, tape.frames())
+}
+
+// A late write never erases a kept frame. If another frame is written in its place, the kept
+// frame's block waits for that one's.
+pub proof fn kept_frame_is_written_last(
+  blocks: Blocks,
+  block: Int,
+  kept: Int,
+  other_block: Int,
+  other: Int,
+) {
+  require blocks.tape.is_kept(kept), blocks.writes(block, kept)
+  require blocks.writes(other_block, other), other != kept
+  claim if blocks.position(other_block, other) == blocks.tape.position(kept) {
+    other_block < blocks.awaited_by(block)
+  }
+
+  if blocks.position(other_block, other) == blocks.tape.position(kept) {
+    known = blocks.start(other_block + 1)
+    clash_precedes_take(blocks.tape, other, known, kept, blocks.start(block + 1))
+  }
+}
+
+// A block waits only for earlier ones, so it never waits for itself.
+pub proof fn waits_go_back(blocks: Blocks, block: Int) {
+  require block >= 0
+  claim blocks.awaited_by(block) <= block
+}

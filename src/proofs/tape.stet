@@ -196,3 +196,74 @@ proof fn across_take(tape: Tape, row: Take) {
   prove tape.is_kept(end - 1)
   takes_across(tape, row.source_start, end, true)
 }
+
+// A frame that's written goes as far forward as the cuts that have ended before it.
+proof fn written_position(tape: Tape, at: Int, known: Int) {
+  require 0 <= at < known <= tape.frames(), not tape.is_cut_by(at, known)
+  claim tape.kept_before(at, known) == at - tape.tally_at(at + 1).removed
+
+  from = at + 1 - tape.tally_at(at + 1).open_silence
+  tally_counts_kept(tape, at + 1, known)
+  open_silence_is_whole(tape, at + 1)
+  prove every earlier in from..at { not tape.is_cut_by(earlier, known) } by {
+    cut_reaches_on(tape, earlier, at, known)
+  }
+}
+
+proof fn cut_reaches_on(tape: Tape, earlier: Int, at: Int, known: Int) {
+  require 0 <= earlier <= at < known, tape.is_silent(earlier, at + 1)
+  claim if tape.is_cut_by(earlier, known) { tape.is_cut_by(at, known) }
+
+  window = at + 1 - tape.minimum
+  prove if tape.is_cut_by(earlier, known) and not tape.is_cut_by(at, known) {
+    window >= 0 and tape.is_silent(window, window + tape.minimum)
+  }
+}
+
+proof fn positions_rise(tape: Tape, from: Int, to: Int, known: Int) {
+  require 0 <= from <= to
+  decreases to
+  claim tape.kept_before(to, known)
+    >= tape.kept_before(from, known) + Int(from < to and not tape.is_cut_by(from, known))
+
+  if from < to { positions_rise(tape, from, to - 1, known) }
+}
+
+proof fn nothing_is_removed_within_take(tape: Tape, at: Int, end: Int) {
+  require 0 <= at < end <= tape.frames()
+  decreases end
+
+  spec tally = tape.tally_at(end)
+  claim if tally.kept + tally.removed - tally.last_take_frames <= at {
+    tape.tally_at(at + 1).removed == tally.removed
+  }
+
+  if at + 1 < end { nothing_is_removed_within_take(tape, at, end - 1) }
+}
+
+// A frame that's written in a kept frame's place is known only as far as that frame's take.
+proof fn clash_precedes_take(tape: Tape, other: Int, known: Int, kept: Int, end: Int) {
+  require 0 <= other < known <= tape.frames(), not tape.is_cut_by(other, known)
+  require tape.is_kept(kept), kept < end <= tape.frames(), other != kept
+  require tape.kept_before(other, known) == tape.position(kept)
+  claim tape.tally_at(end).last_take() is some(latest) and known <= latest.source_start
+
+  if kept < known {
+    kept_frame_is_in_place(tape, kept, known)
+    positions_rise(tape, min(kept, other), max(kept, other), known)
+    return
+  }
+
+  tally = tape.tally_at(end)
+  start = tally.kept + tally.removed - tally.last_take_frames
+  tally_has_last_take(tape, end)
+  written_position(tape, other, known)
+  written_position(tape, kept, tape.frames())
+  nothing_is_removed_within_take(tape, other, end)
+  nothing_is_removed_within_take(tape, kept, end)
+  if other < start < known {
+    kept_frame_is_in_place(tape, start, known)
+    positions_rise(tape, other, start, known)
+    positions_rise(tape, start, kept, tape.frames())
+  }
+}

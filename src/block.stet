@@ -3,8 +3,8 @@
 import ./pcm { Channels, Decibels, Encoding, Gate }
 import ./tally { Minimum, Summary, Take, Tally, is_long }
 import ./tape {
-  Tape, long_silence_ends_take, open_silence_is_whole, silence_has_summary, silence_is_judged_whole,
-  sound_has_summary, sound_is_kept, summaries_join, tally_counts_kept,
+  Blocks, Tape, long_silence_ends_take, open_silence_is_whole, silence_has_summary,
+  silence_is_judged_whole, sound_has_summary, sound_is_kept, summaries_join, tally_counts_kept,
 }
 
 part proofs/block
@@ -47,6 +47,19 @@ pub spec fn Rule.tape_of(self, samples: [u8]) -> Tape {
 
 spec fn Rule.is_loud(self, samples: [u8], frame: Int) -> Bool {
   any at in frame * @frame_bytes..(frame + 1) * @frame_bytes { @gate.is_loud_at(samples, at) }
+}
+
+// Says whether these samples are those of a tape's block, and this rule has the tape's minimum.
+pub spec fn Rule.hears(self, samples: [u8], blocks: Blocks, block: Int) -> Bool {
+  require samples.size <= Size.largest()
+
+  (heard, start) = (@tape_of(samples), blocks.start(block))
+  blocks.tape.minimum == @minimum
+    and start >= 0
+    and start + heard.frames() == blocks.start(block + 1)
+    and every at in start..start + heard.frames() {
+      blocks.tape.is_loud(at) == heard.is_loud(at - start)
+    }
 }
 
 // Says whether this is the right scan of the block that begins at frame `start` of a tape.

@@ -2,10 +2,11 @@
 import cores
 import io
 import tasks
-import ./block { Rule }
+import ./block { Rule, are_ended_takes, scan_fits_tape, uncut_frames }
 import ./board { Board, Ring, Stopped }
 import ./take_list { Layout }
 import ./tally { Take, Tally, Totals }
+import ./tape { Blocks }
 import ./timecode { Rate }
 import ./write_behind { Backlog, BatchBytes, Counter }
 
@@ -72,9 +73,56 @@ fn read_fully(input: io.File, at: Size, edit into: [u8]) {
 }
 
 fn Pass.condense_block(self, index: Size, edit samples: [u8]) {
+  // The summary that it publishes is true of the block.
+  claim before board.look_back(block, summary, minimum) {
+    block == index and minimum == @job.rule.minimum and every blocks: Blocks {
+      if @job.rule.hears(old samples, blocks, index) {
+        blocks.have_summary(index, index + 1, summary)
+      }
+    }
+  }
+
+  // It writes its uncut frames at their place, once the blocks that could erase them are written.
+  claim before Pass.write_audio(_, at, bytes) {
+    every blocks: Blocks {
+      if @is_working_on(blocks, index, old samples) {
+        at == blocks.position(index, blocks.start(index))
+          and bytes == @audio_of(blocks, index, old samples)
+          and has_waited_for(blocks.awaited_by(index))
+      }
+    }
+  }
+
+  claim before Pass.write_takes(_, takes) {
+    every blocks: Blocks {
+      if @is_working_on(blocks, index, old samples) {
+        are_ended_takes(takes, blocks.tape, blocks.start(index), blocks.start(index + 1))
+      }
+    }
+  }
+
+  // It leaves out neither write.
+  claim if succeeds { Pass.write_takes returned _ }
+  claim if succeeds {
+    Pass.write_audio returned _ or every blocks: Blocks {
+      not @is_working_on(blocks, index, old samples)
+        or @audio_of(blocks, index, old samples).is_empty()
+    }
+  }
+
   rule = @job.rule
   scan = rule.scan(samples)
+  prove every blocks: Blocks {
+    if rule.hears(samples, blocks, index) { scan.describes(blocks.tape, blocks.start(index)) }
+  } by {
+    scan_fits_tape(rule, samples, scan, blocks, index)
+  }
+
   summary = scan.summary(rule.minimum)
+  prove every blocks: Blocks {
+    if rule.hears(samples, blocks, index) { blocks.have_summary(index, index + 1, summary) }
+  }
+
   before = board.look_back(index, summary, rule.minimum)
   placement = scan.place(before, rule.minimum)
   @write_takes(placement.ended_takes)
@@ -82,8 +130,25 @@ fn Pass.condense_block(self, index: Size, edit samples: [u8]) {
   size = rule.pack(edit samples, placement.spans)
   if size == 0 { return }
   @wait_for_cut_silences(before.after(summary, rule.minimum))
-  @outputs.audio.write_at(placement.at * rule.frame_bytes, samples[..size])
-  write_behind.note_write(size)
+  @write_audio(placement.at, samples[..size])
+}
+
+// Says whether these samples are a block of this tape, and the look-back's answer was true of it.
+spec fn Pass.is_working_on(self, blocks: Blocks, index: Int, samples: [u8]) -> Bool {
+  blocks.block_frames == @job.block_frames
+    and @job.rule.hears(samples, blocks, index)
+    and last board.look_back returned found
+    and found == blocks.tally_before(index)
+}
+
+// The bytes of a block's frames, without those that are known to be cut.
+spec fn Pass.audio_of(self, blocks: Blocks, index: Int, samples: [u8]) -> [u8] {
+  (start, end) = (blocks.start(index), blocks.start(index + 1))
+  @job.rule.bytes_in(samples, uncut_frames(blocks.tape, start, end - start, end))
+}
+
+spec fn has_waited_for(blocks: Int) -> Bool {
+  blocks == 0 or any board.wait_for_writes_before(block) returned _ { block == blocks }
 }
 
 // This block may write over silence that was written provisionally and then cut. If that write came
@@ -94,8 +159,31 @@ fn Pass.wait_for_cut_silences(self, through_block: Tally) {
   board.wait_for_writes_before(latest.source_start / @job.block_frames)
 }
 
+fn Pass.write_audio(self, frame: Size, samples: [u8]) {
+  claim if succeeds {
+    was_written(@outputs.audio, frame * @job.rule.frame_bytes, samples)
+  }
+
+  claim io.File.write_at.calls.size <= 1
+
+  @outputs.audio.write_at(frame * @job.rule.frame_bytes, samples)
+  write_behind.note_write(samples.size)
+}
+
+spec fn was_written(file: io.File, at: Int, bytes: [u8]) -> Bool {
+  any io.File.write_at(target, offset, data) returned _ {
+    target.name == file.name and offset == at and data == bytes
+  }
+}
+
 // The takes have to be consecutive.
 fn Pass.write_takes(self, takes: [Take]) {
+  claim if succeeds and takes.first() is some(first) {
+    was_written(@outputs.takes, @layout.offset(first.index), @layout.lines(takes))
+  }
+
+  claim io.File.write_at.calls.size <= 1
+
   first = takes.first() else return
   @outputs.takes.write_at(@layout.offset(first.index), @layout.lines(takes))
 }

@@ -117,7 +117,24 @@ pub spec fn Tape.has_summary(self, start: Int, summary: Summary) -> Bool {
         and @is_loud(end - rest.open_silence - 1)
         and @is_silent(end - rest.open_silence, end)
     })
-    and @tally_at(start).after(summary, @minimum) == @tally_at(end)
+    and @leads_to(@tally_at(start), summary, @tally_at(end))
+}
+
+// Says whether a summary takes one tally to another. This restates `Tally.after`, which can
+// overflow, and so can't be called by a claim about what's done before a write.
+spec fn Tape.leads_to(self, before: Tally, summary: Summary, after: Tally) -> Bool {
+  gap = before.open_silence + summary.lead
+  rest = summary.rest
+    else return after.open_silence == gap
+      and before == Tally { ..after, open_silence: before.open_silence }
+
+  is_pause = gap < @minimum
+  carried = if is_pause and rest.takes == 1 { before.last_take_frames + gap } else { 0 }
+  after.kept == before.kept + rest.kept + (if is_pause { gap } else { 0 })
+    and after.removed == before.removed + rest.removed + (if is_pause { 0 } else { gap })
+    and after.open_silence == rest.open_silence
+    and after.takes == before.takes + rest.takes - Int(is_pause and before.takes > 0)
+    and after.last_take_frames == carried + rest.last_take_frames
 }
 
 // A tape that's divided into blocks, of which the last may be short.
@@ -165,10 +182,11 @@ pub spec fn Blocks.position(self, block: Int, at: Int) -> Int {
   @tape.kept_before(at, @start(block + 1))
 }
 
-// How many blocks a block waits for before it writes.
+// How many blocks a block waits for before it writes: those before its latest take's first.
 pub spec fn Blocks.awaited_by(self, block: Int) -> Int {
-  latest = @tally_before(block + 1).last_take() else return 0
-  latest.source_start / @block_frames
+  tally = @tally_before(block + 1)
+  latest_take_start = tally.kept + tally.removed - tally.last_take_frames
+  if tally.takes == 0 { 0 } else { latest_take_start / @block_frames }
 }
 
 // A kept frame is written at its final place, however little of the tape is known by then.

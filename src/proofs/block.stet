@@ -103,3 +103,22 @@ proof fn span_has_bytes(rule: Rule, samples: [u8], start: Int, end: Int) {
 
   if start < end { span_has_bytes(rule, samples, start, end - 1) }
 }
+
+// A scan that's right for a block by itself is right for that block of a whole tape.
+pub proof fn scan_fits_tape(rule: Rule, samples: [u8], scan: Scan, blocks: Blocks, block: Int) {
+  require samples.size <= Size.largest(), rule.hears(samples, blocks, block)
+  require scan.frames == rule.tape_of(samples).frames(), scan.describes(rule.tape_of(samples), 0)
+  claim scan.describes(blocks.tape, blocks.start(block))
+
+  (heard, start) = (rule.tape_of(samples), blocks.start(block))
+  prove every i in 0..scan.sounds.size { is_next_sound(scan.sounds, i, blocks.tape, start) } by {
+    sound = scan.sounds[i]
+    prove is_next_sound(scan.sounds, i, heard, 0)
+    prove every at in start + sound.start..start + sound.end {
+      at + rule.minimum > start + sound.end or not blocks.tape.is_silent(at, at + rule.minimum)
+    } by {
+      prove at + rule.minimum > start + sound.end
+        or not heard.is_silent(at - start, at - start + rule.minimum)
+    }
+  }
+}

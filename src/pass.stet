@@ -31,6 +31,20 @@ pub data Outputs { audio: io.File, takes: io.File }
 type Pass { job: Job, layout: Layout, input: read io.File, outputs: read Outputs }
 
 pub fn run(job: Job, input: io.File, outputs: Outputs) -> Totals {
+  // The board has just the recording's blocks, and its size depends only on the threads.
+  claim before Ring.new(count, window) {
+    (count - 1) * job.block_frames < job.frames <= count * job.block_frames
+      and window <= 4 * job.threads
+  }
+
+  // The totals are those of the board's last tally, and they're saved once the workers are done.
+  claim before board.final_tally() { Pass.run_workers returned _ }
+  claim before Pass.finish(_, saved) {
+    last board.final_tally returned whole and saved == whole.finish(job.rule.minimum)
+  }
+
+  claim if succeeds { Pass.finish(totals: result) returned _ }
+
   pass = Pass { job, layout: Layout(job.frames, job.rate), input, outputs }
   blocks = job.frames.ceil_div(job.block_frames)
   with Board = Ring(blocks, window_per_thread * job.threads), Backlog = Counter(job.sync_bytes) {
@@ -48,8 +62,37 @@ fn Pass.run_workers(self) {
 }
 
 fn Pass.work(self) {
+  spec block_bytes = @job.block_frames * @job.rule.frame_bytes
+
+  // It reads each block that it claims, once, and nothing else.
+  claim never uses files except [read_fully, Pass.write_audio, Pass.write_takes]
+  claim before read_fully(file, at, into) {
+    read_fully.calls.size < board.claim_block.calls.size
+      and file.name == @input.name
+      and last board.claim_block returned some(index)
+      and at == index * block_bytes
+      and at + into.size == min(at + block_bytes, @job.frames * @job.rule.frame_bytes)
+  }
+
+  claim before Pass.condense_block(_, index, samples) {
+    last read_fully(_, at, filled) returned _ and at == index * block_bytes and filled == samples
+  }
+
+  // A block is reported as written only once it is, and none that's claimed is left out.
+  claim before board.finish_block(index) {
+    last Pass.condense_block(_, done) returned _ and done == index
+  }
+
+  claim if succeeds {
+    board.finish_block.calls.size == board.claim_block.calls.size - 1
+      and last board.claim_block returned none
+  }
+
   var buffer = List<u8>()
   while board.claim_block() is some(index) {
+    // A worker holds one block at most, whatever the minimum.
+    invariant buffer.size <= block_bytes
+
     start = index * @job.block_frames
     size = min(@job.block_frames, @job.frames - start) * @job.rule.frame_bytes
     buffer.grow_to(size, 0)
@@ -66,6 +109,14 @@ fn Pass.work(self) {
 // A worker has nothing else to do meanwhile, so it reads on its own thread. `File.read_at` would
 // hand whatever isn't cached to helper threads, which have buffers of their own.
 fn read_fully(input: io.File, at: Size, edit into: [u8]) {
+  claim Disk.read_at.calls.size <= 1
+  claim if succeeds {
+    last Disk.read_at(_, offset, filled) returned :ok(size)
+      and offset == at
+      and size == into.size
+      and filled == into
+  }
+
   match Disk.read_at(input.handle, at, edit into) {
     :ok(size) => if size < into.size { fail input.error(:changed) }
     :failed(reason) => fail input.error(reason)
@@ -189,6 +240,16 @@ fn Pass.write_takes(self, takes: [Take]) {
 }
 
 fn Pass.finish(self, totals: Totals) {
+  claim if succeeds and totals.last_take is some(last) {
+    any Pass.write_takes(_, takes) returned _ { takes == [last] }
+  }
+
+  claim if succeeds {
+    last io.File.resize(file, size) returned _
+      and file.name == @outputs.audio.name
+      and size == totals.kept * @job.rule.frame_bytes
+  }
+
   @outputs.takes.write_at(0, @layout.header())
   if totals.last_take is some(last) { @write_takes([last]) }
 

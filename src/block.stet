@@ -92,6 +92,8 @@ pub fn Rule.scan(self, samples: [u8]) -> Scan {
   require samples.size % @frame_bytes == 0
   spec tape = @tape_of(samples)
   claim result.frames == tape.frames() and result.describes(tape, 0)
+  claim never panics
+  claim terminates
 
   frames = samples.size / @frame_bytes
   var sounds = List<Span>(), seen: Size = 0
@@ -305,6 +307,7 @@ pub fn Rule.pack(self, edit samples: [u8], spans: [Span]) -> Size {
   proved require are_in_order(spans),
     every span in spans { span.end * @frame_bytes <= samples.size }
   claim result <= samples.size and samples[..result] == @bytes_in(old samples, frames_in(spans))
+  claim never panics
 
   var packed: Size = 0
   for i, span in spans {

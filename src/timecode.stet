@@ -5,6 +5,10 @@ pub type Rate = Int where 1 <= it <= 4_294_967_295
 
 // Returns the fewest frames that last at least this long, or none if there are too many to count.
 pub fn frames_lasting(duration: Duration, rate: Rate) -> Int? {
+  claim if result is some(frames) {
+    (frames - 1) * 1_000_000 < duration.micros() * rate <= frames * 1_000_000
+  }
+
   duration.micros().mul_div(rate, 1_000_000, :ceiling)
 }
 

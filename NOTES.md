@@ -5,6 +5,7 @@
 - **How much of a long silence is cut?** All of it, with no padding left around a take. Silences at the start and the end of a recording follow the same rule as any other.
 - **What are raw samples?** Interleaved little-endian PCM with no header. The user names the format. A WAV file's header would be taken for samples.
 - **What does a "sample count" count?** Frames, as an audio editor does, so that a cut never separates the channels.
+- **Has a run failed if it's stopped after saving its result?** Not for rule 6. If it's then signaled, or can't print its counts, it exits with an error but keeps the result, which is whole.
 
 ## Rules that must always hold
 1. I get the same bytes, in both files, whatever the number of threads, the block size or the timing.
@@ -20,8 +21,8 @@
 - A take is whatever lies between cuts. So a silent recording that's too short to cut is one take, and an empty one has none.
 - A recording that ends in a partial frame is refused, since its format was probably named wrongly.
 - A run fails if the recording's size or modification time changes during it.
-- The folder is created if it's missing, and an earlier result in it is replaced. Runs into one folder take turns.
-- takes.txt marks a finished result. A crash while the files are being replaced can leave condensed.raw without one, but never with the wrong one.
+- The folder is created if it's missing, and an earlier result in it is replaced, but not until both new files are safely on the disk. Runs into one folder take turns.
+- takes.txt marks a finished result. A crash while the files are being replaced can leave condensed.raw without one, but never with the wrong one. So can a disk that fails then.
 - Unfinished files end in `.partial`. A failure or a signal removes them, and after a kill the next run does.
 - While it runs, the audio file may be longer than its final size by up to the minimum.
 - Reads and writes have no time limit, so a disk that stops answering holds up the run.

@@ -21,10 +21,7 @@ pub fn save<T: Owned, E>(path: Path, input: io.Stat, fill: fn(Outputs) -> T fail
 
   remove_drafts(folder)  // A run that was killed leaves them behind.
   fill_and_publish(folder, fill) catch failure {
-    as_cleanup(() => remove_drafts(folder)) catch e {
-      Log.line("condense: couldn't remove an unfinished file: {e}")
-    }
-
+    clean_up(() => remove_drafts(folder))
     fail failure
   }
 }
@@ -61,7 +58,13 @@ fn fill_and_publish<T: Owned, E>(folder: io.Folder, fill: fn(Outputs) -> T fails
 
   folder.remove(takes_name)
   folder.rename(audio_draft, audio_name)
-  folder.rename(takes_draft, takes_name)
+  folder.rename(takes_draft, takes_name) catch failure {
+    // The name may have changed though it couldn't be synced, and a failed run mustn't look
+    // finished.
+    clean_up(() => folder.remove(takes_name))
+    fail failure
+  }
+
   filled
 }
 
@@ -82,4 +85,10 @@ fn sync_and_close(take file: io.File) {
 
 fn remove_drafts(folder: io.Folder) {
   for name in [audio_draft, takes_draft] { folder.remove(name, durable: false) }
+}
+
+fn clean_up(remove: fn() fails io.Error) {
+  as_cleanup(remove) catch e {
+    Log.line("condense: couldn't remove an unfinished file: {e}")
+  }
 }

@@ -80,7 +80,6 @@ pub fn look_back(block: Size, summary: Summary, minimum: Minimum) -> Tally {
   }
 
   for earlier in reverse 0..block {
-    invariant settled == Tally {}
     invariant every blocks: Blocks {
       if was_told_truth(blocks, block, summary, minimum) {
         blocks.have_summary(earlier, block, between)

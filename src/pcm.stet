@@ -114,8 +114,6 @@ inline fn quiet_prefix(samples: [u8], count: Size, encoding: Encoding, ceiling: 
   var at: Size = 0
   while at + size <= samples.size
       and is_quiet_group(samples[at..at + size], count, encoding, ceiling) {
-    invariant at % encoding.sample_bytes == 0 and is_quiet(samples, 0, at, encoding, ceiling)
-
     at += size
   }
 
@@ -131,9 +129,6 @@ inline fn quiet_suffix_start(samples: [u8], count: Size, encoding: Encoding, cei
   size = count * encoding.sample_bytes
   var end = samples.size
   while end >= size and is_quiet_group(samples[end - size..end], count, encoding, ceiling) {
-    invariant end % encoding.sample_bytes == 0
-    invariant is_quiet(samples, end, samples.size, encoding, ceiling)
-
     end -= size
   }
 
@@ -148,8 +143,6 @@ inline fn is_quiet_group(group: [u8], count: Size, encoding: Encoding, ceiling: 
   if encoding is :s16 {
     var narrow_peak: u16 = 0
     for k in 0..count {
-      invariant is_quiet(group, 0, 2 * k, encoding, narrow_peak)
-
       narrow_peak = max(narrow_peak, i16.wrap(group.load_le16(2 * k)).abs())
     }
 

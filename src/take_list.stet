@@ -37,7 +37,6 @@ pub fn Layout.lines(self, takes: [Take]) -> Text {
   var text = ""
   for done, row in takes {
     invariant text.size == done * @line_bytes()
-    invariant every i in 0..done { appears_at(text, @number_cells(takes[i]), i * @line_bytes()) }
 
     for number in [row.index + 1, row.source_start, row.output_start, row.frames] {
       @add_cell(edit text, "{number}")

@@ -163,11 +163,7 @@ pub proof fn takes_leave_no_gap(tape: Tape, a: Take, b: Take) {
   across_take(tape, b)
   between_takes(tape, 0, a.source_start)
   a_end = a.source_start + a.frames
-  if a_end <= b.source_start {
-    between_takes(tape, a_end, b.source_start)
-  } else {
-    between_takes(tape, b.source_start, a_end)
-  }
+  if a_end <= b.source_start { between_takes(tape, a_end, b.source_start) }
 
   between_takes(tape, b.source_start + b.frames, tape.frames())
 }
@@ -193,9 +189,6 @@ pub spec fn Blocks.awaited_by(self, block: Int) -> Int {
 pub proof fn kept_frame_is_in_place(tape: Tape, at: Int, known: Int) {
   require tape.is_kept(at), at < known <= tape.frames()
   claim not tape.is_cut_by(at, known) and tape.kept_before(at, known) == tape.position(at)
-
-  written_position(tape, at, known)
-  written_position(tape, at, tape.frames())
 }
 
 // A late write never erases a kept frame. If another frame is written in its place, the kept

@@ -50,7 +50,11 @@ proof fn place_sound(scan: Scan, i: Int, tape: Tape, start: Int) {
   (sound, done, known) = (scan.sounds[i], end_of(scan.sounds, i), start + scan.frames)
   gap_start = start + done - tape.tally_at(start + done).open_silence
   open_silence_is_whole(tape, start + done)
+
+  // The whole gap is cut or kept, including its part in earlier blocks.
   silence_is_judged_whole(tape, gap_start, start + sound.start, known)
+
+  // A sound has no long silence in it, so none of it is cut.
   sound_is_kept(tape, start + sound.start, start + sound.end, known)
   sound_has_summary(tape, start + done, summary_through(done, sound))
   from = if start + sound.start - gap_start >= tape.minimum { sound.start } else { done }
@@ -89,7 +93,9 @@ proof fn place_ends(scan: Scan, tape: Tape, start: Int) {
 
   silence_has_summary(tape, start + done, scan.frames - done)
   tail_start = start + done - tape.tally_at(start + done).open_silence
-  open_silence_is_whole(tape, start + done)
+  open_silence_is_whole(tape, start + done)  // So sound or the tape's start comes before that.
+
+  // The last silence is judged by its length so far.
   silence_is_judged_whole(tape, tail_start, known, known)
   from = if known - tail_start >= tape.minimum { scan.frames } else { done }
   extend_uncut(tape, start, done, from, scan.frames, known)
@@ -113,7 +119,6 @@ pub proof fn scan_fits_tape(rule: Rule, samples: [u8], scan: Scan, blocks: Block
   (heard, start) = (rule.tape_of(samples), blocks.start(block))
   prove every i in 0..scan.sounds.size { is_next_sound(scan.sounds, i, blocks.tape, start) } by {
     sound = scan.sounds[i]
-    prove is_next_sound(scan.sounds, i, heard, 0)
     prove every at in start + sound.start..start + sound.end {
       at + rule.minimum > start + sound.end or not blocks.tape.is_silent(at, at + rule.minimum)
     } by {

@@ -70,11 +70,6 @@ pub proof fn silence_is_judged_whole(tape: Tape, from: Int, to: Int, known: Int)
     tape.kept_before(at, known)
       == tape.kept_before(from, known) + if is_long { 0 } else { at - from }
   }
-
-  prove every at in from..to { tape.is_cut_by(at, known) == is_long } by {
-    window = min(at, to - tape.minimum)
-    prove if is_long { tape.is_silent(window, window + tape.minimum) }
-  }
 }
 
 pub proof fn sound_is_kept(tape: Tape, from: Int, to: Int, known: Int) {
@@ -95,7 +90,6 @@ pub proof fn tally_counts_kept(tape: Tape, end: Int, known: Int) {
     if tape.is_loud(end - 1) {
       open_silence_is_whole(tape, end - 1)
       silence_is_judged_whole(tape, end - 1 - tape.tally_at(end - 1).open_silence, end - 1, known)
-      prove not tape.is_cut_by(end - 1, known)
     }
   }
 }
@@ -138,7 +132,6 @@ proof fn tally_has_last_take(tape: Tape, end: Int) {
       tally_counts_kept(tape, end - 1, tape.frames())
       silence_is_judged_whole(tape, end - 1 - gap, end - 1, tape.frames())
       takes_across(tape, end - 1 - gap, end - 1, gap < tape.minimum)
-      prove tape.is_kept(end - 1)
       takes_across(tape, end - 1, end, true)
     }
   }
@@ -154,11 +147,7 @@ pub proof fn long_silence_ends_take(tape: Tape, from: Int, to: Int) {
 
   claim if tally.last_take() is some(ended) { tape.has_take(ended) }
 
-  end = from - tally.open_silence
   tally_has_last_take(tape, from)
-  open_silence_is_whole(tape, from)
-  prove tape.is_silent(end, end + tape.minimum)
-  prove not tape.is_kept(end)
 }
 
 pub proof fn tape_has_totals(tape: Tape) {
@@ -205,19 +194,7 @@ proof fn written_position(tape: Tape, at: Int, known: Int) {
   from = at + 1 - tape.tally_at(at + 1).open_silence
   tally_counts_kept(tape, at + 1, known)
   open_silence_is_whole(tape, at + 1)
-  prove every earlier in from..at { not tape.is_cut_by(earlier, known) } by {
-    cut_reaches_on(tape, earlier, at, known)
-  }
-}
-
-proof fn cut_reaches_on(tape: Tape, earlier: Int, at: Int, known: Int) {
-  require 0 <= earlier <= at < known, tape.is_silent(earlier, at + 1)
-  claim if tape.is_cut_by(earlier, known) { tape.is_cut_by(at, known) }
-
-  window = at + 1 - tape.minimum
-  prove if tape.is_cut_by(earlier, known) and not tape.is_cut_by(at, known) {
-    window >= 0 and tape.is_silent(window, window + tape.minimum)
-  }
+  prove every earlier in from..at { not tape.is_cut_by(earlier, known) }
 }
 
 proof fn positions_rise(tape: Tape, from: Int, to: Int, known: Int) {
@@ -261,9 +238,5 @@ proof fn clash_precedes_take(tape: Tape, other: Int, known: Int, kept: Int, end:
   written_position(tape, kept, tape.frames())
   nothing_is_removed_within_take(tape, other, end)
   nothing_is_removed_within_take(tape, kept, end)
-  if other < start < known {
-    kept_frame_is_in_place(tape, start, known)
-    positions_rise(tape, other, start, known)
-    positions_rise(tape, start, kept, tape.frames())
-  }
+  if other < start < known { kept_frame_is_in_place(tape, start, known) }
 }

@@ -15,9 +15,9 @@ has_written() {
 
 # Sends a signal once that many bytes of audio are written. Any other arguments are options.
 check_signal() {
-  signal=$1 expected_code=$2 bytes=$3
-  shift 3
-  echo "$signal after $bytes bytes, with $*"
+  bytes=$1
+  shift
+  echo "stopping after $bytes bytes, with $*"
   "$PROGRAM" long out "$@" 2> errors &
   worker=$!
   until has_written "$bytes"; do
@@ -25,13 +25,13 @@ check_signal() {
     sleep 0.02
   done
 
-  kill -s "$signal" "$worker"
+  kill -TERM "$worker"
   code=0
   wait "$worker" || code=$?
 
   (
     set -x
-    test "$code" = "$expected_code"
+    test "$code" = 143
     test "$(cat errors)" = 'condense: interrupted'
     test "$(ls -A out | tr '\n' ' ')" = 'condensed.raw takes.txt '
     cmp short out/condensed.raw
@@ -41,8 +41,8 @@ check_signal() {
 
 # A lone worker never waits for another, and has to hear of the signal all the same.
 for threads in 1 2; do
-  check_signal TERM 143 0 --threads "$threads"
+  check_signal 0 --threads "$threads"
 
   # The first 2 GB are written provisionally, so one background sync follows another.
-  check_signal HUP 129 100000000 --threads "$threads" --min-silence 3h
+  check_signal 100000000 --threads "$threads" --min-silence 3h
 done

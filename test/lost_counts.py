@@ -1,0 +1,61 @@
+#!/usr/bin/env python3
+"""A run that can't print its counts keeps its result, says so, and can still be stopped."""
+import contextlib
+import os
+import signal
+import subprocess
+import time
+from pathlib import Path
+
+PROGRAM = os.environ["PROGRAM"]
+Path("tape").write_bytes(b"loud")
+
+
+def start(folder, stdout):
+    command = [PROGRAM, "tape", folder]
+    return subprocess.Popen(command, stdout=stdout, stderr=subprocess.PIPE, text=True)
+
+
+def check_ending(child, folder, code):
+    try:
+        _, errors = child.communicate(timeout=20)  # The program's own grace period is 30 s.
+    finally:
+        child.kill()
+    assert child.returncode == code, (folder, child.returncode, errors)
+    assert errors.startswith("condense: the result is saved, but its counts weren't printed: ")
+    assert sorted(os.listdir(folder)) == ["condensed.raw", "takes.txt"]
+    assert Path(folder, "condensed.raw").read_bytes() == b"loud"
+
+
+def check_full_disk():
+    with open("/dev/full", "wb") as full:
+        check_ending(start("full", full), "full", 3)
+
+
+def check_closed_pipe():
+    reader, writer = os.pipe()
+    os.close(reader)
+    check_ending(start("closed", writer), "closed", 3)
+
+
+def check_signal_while_nobody_reads():
+    _reader, writer = os.pipe()
+    os.set_blocking(writer, False)
+    with contextlib.suppress(BlockingIOError):
+        while True:
+            os.write(writer, b"x")
+    os.set_blocking(writer, True)
+
+    child = start("unread", writer)
+    while not Path("unread/takes.txt").exists():
+        assert child.poll() is None
+        time.sleep(0.02)
+    time.sleep(0.5)  # This lets it reach the print. An earlier signal has the same ending.
+    child.terminate()
+    check_ending(child, "unread", -signal.SIGTERM)
+
+
+check_signal_while_nobody_reads()
+check_closed_pipe()
+if os.path.exists("/dev/full"):
+    check_full_disk()

@@ -5,7 +5,7 @@
 - **How much of a long silence is cut?** All of it, with no padding left around a take. Silences at the start and the end of a recording follow the same rule as any other.
 - **What are raw samples?** Interleaved little-endian PCM with no header. The user names the format. A WAV file's header would be taken for samples.
 - **What does a "sample count" count?** Frames, as an audio editor does, so that a cut never separates the channels.
-- **Has a run failed if it's stopped after saving its result?** Not for rule 6. If it's then signaled, or can't print its counts, it exits with an error but keeps the result, which is whole.
+- **Has a run failed if it's stopped after saving its result?** Not for rule 6. Once it has begun to replace the earlier result, a signal doesn't stop that. If it's signaled from then on, or can't print its counts, it keeps the result, which is whole. It says so if the counts weren't printed, and ends by the signal or with 3. The alternatives are to exit with 0, or to delete a good result.
 
 ## Rules that must always hold
 1. I get the same bytes, in both files, whatever the number of threads, the block size or the timing.

@@ -95,7 +95,7 @@ fn report(totals: Totals, rate: Rate) -> Text {
     text.add("{label}: {frames.with_noun("frame", "frames")} ({timecode.format(frames, rate)})\n")
   }
 
-  text + "takes: {totals.last_take.map(last => last.index + 1) else 0}"
+  text + "takes: {totals.last_take.map(last => last.index + 1) else 0}\n"
 }
 
 fn run(options: Options) -> u8 {
@@ -108,7 +108,11 @@ fn run(options: Options) -> u8 {
     }
   }
 
-  Console.print(report(totals, options.rate))
+  // A plain print would block while nobody reads it, and a signal would go unheard.
+  io.write_stdout(report(totals, options.rate)) catch e {
+    return io.report(3, "condense: the result is saved, but its counts weren't printed: {e}")
+  }
+
   0
 }
 

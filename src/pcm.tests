@@ -27,6 +27,11 @@ test "a sample at the threshold is silent, and the next one up is loud" {
   expect is_loud(sample[..encoding.sample_bytes], encoding, -60.0) == (excess == 1)
 }
 
+test "half of full scale is above -6.0206 dB, in every encoding" {
+  encoding = each(Encoding.all)
+  expect is_loud(encode(each(0.5, -0.5), encoding), encoding, -6.0206)
+}
+
 test "at 0 dB even the lowest sample is silent" {
   encoding = each(Encoding.all)
   expect not is_loud(encode(-1.0, encoding), encoding, 0.0)

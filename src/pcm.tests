@@ -32,6 +32,22 @@ test "half of full scale is above -6.0206 dB, in every encoding" {
   expect is_loud(encode(each(0.5, -0.5), encoding), encoding, -6.0206)
 }
 
+// Returns a positive sample's value, as a fraction of full scale.
+fn decode(bits: u32, encoding: Encoding) -> F64 {
+  if encoding is :f32 { return F64(F32.from_bits(bits)) }
+  F64(bits) / F64(1 << (8 * encoding.sample_bytes - 1))
+}
+
+test "at any threshold, a sample is loud just when it's above the level" (encoding: Encoding) {
+  threshold = -0.01 - F64(Sim.below(sim.one_of([1_000_000, 10_000_000]))) / 10_000.0
+  level = F64(10).pow(threshold / 20.0)
+  near = (encode(level, encoding) + [0, 0]).load_le32(0)
+  for bits in max(near, 1) - 1..=near + 1 {
+    sample = bits.le_bytes()[..encoding.sample_bytes]
+    expect is_loud(sample, encoding, threshold) == (decode(bits, encoding) > level)
+  }
+}
+
 test "at 0 dB even the lowest sample is silent" {
   encoding = each(Encoding.all)
   expect not is_loud(encode(-1.0, encoding), encoding, 0.0)

@@ -23,9 +23,14 @@ const small_group = 32
 
 pub fn Gate.new(encoding: Encoding, threshold: Decibels) -> Gate {
   level = encoding.full_scale * F64(10).pow(threshold / 20.0)
+
+  // The level is rounded down, so that no sample above it is taken for silence.
   ceiling = match encoding {
     :s16 | :s24 | :s32 => u32(level.floor().to_int() else panic("a level is at most full scale"))
-    :f32 => F32(level).bits()
+    :f32 => {
+      nearest = F32(level)
+      if F64(nearest) > level { nearest.bits() - 1 } else { nearest.bits() }
+    }
   }
 
   Gate { encoding, ceiling }

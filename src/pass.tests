@@ -7,9 +7,14 @@ with Fs, Disk, FileInfo, FileControl = FakeDisk.new()
 
 type SmallBlock = Int where 1 <= it <= 20
 
-fn condense_tape(minimum: Minimum, block_frames: BlockFrames, threads: Threads = 3) -> Totals {
+fn condense_tape(
+  minimum: Minimum,
+  block_frames: BlockFrames,
+  threads: Threads = 3,
+  reported_frames: Size? = none,
+) -> Totals {
   rule = Rule(:s16, 2, -60.0, minimum)
-  frames = Fs.files["tape"].size / rule.frame_bytes
+  frames = reported_frames else (Fs.files["tape"].size / rule.frame_bytes)
   job = Job { frames, rule, rate: 1000, block_frames, threads, sync_bytes: 12 }
   outputs = Outputs { audio: io.create_new("audio", none), takes: io.create_new("takes", none) }
   run(job, io.open("tape"), outputs)
@@ -77,6 +82,18 @@ test "a larger minimum allocates nothing more" {
 test "a recording that ends early is refused" {
   Disk.read_at.answer_next(:ok(0))
   expect condense(drawn("########"), 4, 2) fails io.Error { reason: :changed, .. }
+}
+
+test "whatever size is reported, a pass succeeds only if it has read the whole file" {
+  (bytes, reported_frames, block_frames) = (each(0..=16), each(0..=4), each(1, 3))
+  Fs.files["tape"] = List.filled(bytes, u8('x'))
+  totals = some(
+    condense_tape(4, block_frames, 3, reported_frames)
+  ) catch io.Error { reason: :changed, .. } {
+    none
+  }
+
+  expect totals?.kept == if bytes == 4 * reported_frames { some(reported_frames) } else { none }
 }
 
 test "a read that fails is reported as it is" {

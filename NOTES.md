@@ -20,7 +20,7 @@
 - A float sample that's NaN or infinite counts as sound.
 - A take is whatever lies between cuts. So a silent recording that's too short to cut is one take, and an empty one has none.
 - A recording that ends in a partial frame is refused, since its format was probably named wrongly.
-- A run fails if the recording's size or modification time changes during it.
+- A run fails if the recording's size or modification time changes during it, or if the file holds more or less than its size says.
 - The folder is created if it's missing, and an earlier result in it is replaced, but not until both new files are safely on the disk. Runs into one folder take turns.
 - takes.txt marks a finished result. A crash while the files are being replaced can leave condensed.raw without one, but never with the wrong one. So can a disk that fails then.
 - Unfinished files end in `.partial`. A failure or a signal removes them, and after a kill the next run does.

@@ -49,6 +49,7 @@ pub fn run(job: Job, input: io.File, outputs: Outputs) -> Totals {
   blocks = job.frames.ceil_div(job.block_frames)
   with Board = Ring(blocks, window_per_thread * job.threads), Backlog = Counter(job.sync_bytes) {
     _ = tasks.all(() => pass.run_workers(), () => write_behind.keep_syncing(outputs.audio))
+    check_ends_at(input, job.frames * job.rule.frame_bytes)
     totals = board.final_tally().finish(job.rule.minimum)
     if totals.kept + totals.removed != job.frames { panic("every frame is kept or removed") }
     pass.finish(totals)
@@ -119,6 +120,15 @@ fn read_fully(input: io.File, at: Size, edit into: [u8]) {
 
   match Disk.read_at(input.handle, at, edit into) {
     :ok(size) => if size < into.size { fail input.error(:changed) }
+    :failed(reason) => fail input.error(reason)
+  }
+}
+
+// A file that's made as it's read may hold more than its size says.
+fn check_ends_at(input: io.File, end: Size) {
+  var beyond: [u8; 1] = [0]
+  match Disk.read_at(input.handle, end, edit beyond) {
+    :ok(size) => if size > 0 { fail input.error(:changed) }
     :failed(reason) => fail input.error(reason)
   }
 }

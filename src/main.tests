@@ -1,7 +1,9 @@
 // These tests run the real main on a simulated machine.
 import sim
+import unix
 import server/scenarios {
-  CommandResult, check_concurrent, read_file, read_file_bytes, run_command, write_file,
+  CommandResult, check_concurrent, read_file, read_file_bytes, run_command, start_command,
+  write_file,
 }
 import ./model { drawn }
 
@@ -18,6 +20,10 @@ fn with_tool(scene: fn()) {
 fn holds_result(minimum: Int) -> Bool {
   read_file_bytes("out/condensed.raw") == model.condensed(session, minimum)
     and read_file("out/takes.txt") == model.take_list(session, minimum)
+}
+
+fn holds_draft() -> Bool {
+  ["condensed.raw", "takes.txt"].any(name => read_file_bytes("out/{name}.partial") is not none)
 }
 
 fn refused(exit_code: u8, message: Str) -> CommandResult {
@@ -42,6 +48,13 @@ test "the threshold decides what's silent" with scenarios {
   with_tool(() => {
     expect run_command("{command(3)} -t -20").stdout.contains("kept: 0 frames")
     expect run_command("{command(3)} -t -90").stdout.contains("kept: 22 frames")
+  })
+}
+
+test "by default, a silence is cut at two seconds" with scenarios {
+  with_tool(() => {
+    write_file("pauses", model.recording(drawn("#{".".repeat(19)}#{".".repeat(20)}#")))
+    expect run_command("pauses out -r 10").stdout.contains("removed: 20 frames")
   })
 }
 
@@ -76,6 +89,13 @@ test "a recording that's missing, is a folder or has a partial frame is refused"
   })
 }
 
+test "a device isn't taken for an empty recording" with scenarios {
+  with_tool(() => {
+    expect run_command("/dev/null out")
+      == refused(1, "\"/dev/null\": it's a pipe, a socket or a device that can't be used here")
+  })
+}
+
 test "the recording is never replaced" with scenarios {
   with_tool(() => {
     name = "out/{each("condensed.raw", "takes.txt")}{each("", ".partial")}"
@@ -100,13 +120,39 @@ test "whatever fails, a take list describes the audio beside it" with scenarios 
   })
 }
 
+test "whenever a signal comes, it leaves one whole result and no draft" with scenarios {
+  with_tool(() => {
+    expect run_command(command(5)).exit_code == 0
+    signal: unix.SignalKind = each(:int, :term, :hup)
+    operation = each(1..=70)
+    running = start_command(command(3))
+    (exit_code, sent) = sim.pause_at_file_operation(
+      operation,
+      1m,
+      () => running.wait_for_exit(1m),
+      _ => running.signal(signal),
+    )
+
+    if operation == 70 { expect sent is none }  // So no operation was left out.
+    expect exit_code == if sent is none { 0 } else { Int(signal.exit_code()) }
+    expect not holds_draft()
+    if running.stderr() == "condense: interrupted\n" {
+      expect holds_result(5)
+    } else {
+      expect holds_result(3)
+      expect sent is none or running.stderr().starts_with("condense: the result is saved")
+    }
+  })
+}
+
 test "two runs into one folder take turns" with scenarios {
   with_tool(() => check_concurrent(command(3), command(5)))
 }
 
 test "a recording that's rewritten during the run isn't mixed with the old one" with scenarios {
   with_tool(() => {
-    other = drawn("##.....###.#.....####....##")
+    // The second is as long as the session, so only its modification time gives it away.
+    other = drawn(each("##.....###.#.....####....##", "##.....###.#.....####."))
     operation = each(1..=70)
     (outcome, rewrite) = sim.pause_at_file_operation(
       operation,

@@ -13,6 +13,39 @@ pub data WouldReplaceInput {}
 // Has `fill` write two drafts, and puts them in place if it succeeds.
 pub fn save<T: Owned, E>(path: Path, input: io.Stat, fill: fn(Outputs) -> T fails E | io.Error) -> T
     fails E | io.Error | WouldReplaceInput {
+  // An earlier result isn't touched until both drafts are safely on the disk.
+  claim before io.Folder.sync(_, _) { is_synced(audio_draft) and is_synced(takes_draft) }
+  claim before io.Folder.create_new(_, name) { is_draft(name) }
+  claim before io.Folder.remove(_, name, _) {
+    is_draft(name) or (name == takes_name and io.Folder.sync(path: "") returned _)
+  }
+
+  // The take list goes first and comes back last, since it marks the result as finished.
+  claim before io.Folder.rename(_, from, to, _, _) {
+    io.Folder.remove(path: takes_name, durable: true) returned _
+      and if to == takes_name {
+        from == takes_draft and is_in_place(audio_draft, audio_name)
+      } else {
+        from == audio_draft and to == audio_name
+      }
+  }
+
+  claim if succeeds { is_in_place(takes_draft, takes_name) }
+
+  // It has no other way to change a file.
+  claim never uses files except [
+    files.read,
+    fill,
+    io.Folder.open_or_create,
+    io.Folder.lock,
+    io.Folder.create_new,
+    io.Folder.sync,
+    io.Folder.remove,
+    io.Folder.rename,
+    io.File.sync,
+    io.File.close,
+  ]
+
   folder = io.Folder.open_or_create(path)
   _lock = folder.lock()
   for name in [audio_name, takes_name, audio_draft, takes_draft] {
@@ -28,23 +61,6 @@ pub fn save<T: Owned, E>(path: Path, input: io.Stat, fill: fn(Outputs) -> T fail
 
 fn fill_and_publish<T: Owned, E>(folder: io.Folder, fill: fn(Outputs) -> T fails E | io.Error) -> T
     fails E | io.Error {
-  // An earlier result isn't touched until both drafts are safely on the disk.
-  claim before io.Folder.remove(_, _, _) {
-    is_synced(audio_draft) and is_synced(takes_draft) and io.Folder.sync returned _
-  }
-
-  // The take list goes first and comes back last, since it marks the result as finished.
-  claim before io.Folder.rename(_, from, to, _, _) {
-    io.Folder.remove(path: takes_name, durable: true) returned _
-      and if to == takes_name {
-        from == takes_draft and is_in_place(audio_draft, audio_name)
-      } else {
-        from == audio_draft and to == audio_name
-      }
-  }
-
-  claim if succeeds { is_in_place(takes_draft, takes_name) }
-
   drafts = Outputs {
     audio: folder.create_new(audio_draft, replacing: audio_name),
     takes: folder.create_new(takes_draft, replacing: takes_name),
@@ -67,6 +83,8 @@ fn fill_and_publish<T: Owned, E>(folder: io.Folder, fill: fn(Outputs) -> T fails
 
   filled
 }
+
+spec fn is_draft(name: Str) -> Bool { name == audio_draft or name == takes_draft }
 
 spec fn is_synced(draft: Str) -> Bool {
   any io.Folder.create_new(_, name) returned created {

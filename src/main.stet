@@ -72,6 +72,10 @@ fn plan(options: Options, bytes: Size) -> Job {
 }
 
 fn condense(options: Options) -> Totals {
+  // The recording is read by one pass, and by nothing else.
+  claim never uses files except [io.open, io.File.stat, output_folder.save, pass.run]
+  claim pass.run.calls.size <= 1
+
   input = io.open(options.recording.path())
   stat = input.stat()
   if stat.kind is :folder { fail input.error(:is_folder) }

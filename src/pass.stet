@@ -45,6 +45,10 @@ pub fn run(job: Job, input: io.File, outputs: Outputs) -> Totals {
 
   claim if succeeds { Pass.finish(totals: result) returned _ }
 
+  // Only the workers read samples or write audio.
+  claim never uses files except [Pass.work, io.File.sync, check_ends_at, Pass.finish]
+  claim before check_ends_at(_, end) { end == job.frames * job.rule.frame_bytes }
+
   pass = Pass { job, layout: Layout(job.frames, job.rate), input, outputs }
   blocks = job.frames.ceil_div(job.block_frames)
   with Board = Ring(blocks, window_per_thread * job.threads), Backlog = Counter(job.sync_bytes) {
@@ -66,7 +70,7 @@ fn Pass.work(self) {
   spec block_bytes = @job.block_frames * @job.rule.frame_bytes
 
   // It reads each block that it claims, once, and nothing else.
-  claim never uses files except [read_fully, Pass.write_audio, Pass.write_takes]
+  claim never uses files except [read_fully, Pass.condense_block]
   claim before read_fully(file, at, into) {
     read_fully.calls.size < board.claim_block.calls.size
       and file.name == @input.name
@@ -111,6 +115,7 @@ fn Pass.work(self) {
 // hand whatever isn't cached to helper threads, which have buffers of their own.
 fn read_fully(input: io.File, at: Size, edit into: [u8]) {
   claim Disk.read_at.calls.size <= 1
+  claim never uses files except [Disk.read_at]
   claim if succeeds {
     last Disk.read_at(_, offset, filled) returned :ok(size)
       and offset == at
@@ -134,6 +139,11 @@ fn check_ends_at(input: io.File, end: Size) {
 }
 
 fn Pass.condense_block(self, index: Size, edit samples: [u8]) {
+  // It writes nothing until it has looked back, so the claims below cover all that it writes.
+  claim never uses files except [Pass.write_audio, Pass.write_takes]
+  claim before Pass.write_audio(_, _, _) { board.look_back returned _ }
+  claim before Pass.write_takes(_, _) { board.look_back returned _ }
+
   // The summary that it publishes is true of the block.
   claim before board.look_back(block, summary, minimum) {
     block == index and minimum == @job.rule.minimum and every blocks: Blocks {
@@ -226,6 +236,7 @@ fn Pass.write_audio(self, frame: Size, samples: [u8]) {
   }
 
   claim io.File.write_at.calls.size <= 1
+  claim never uses files except [io.File.write_at]
 
   @outputs.audio.write_at(frame * @job.rule.frame_bytes, samples)
   write_behind.note_write(samples.size)
@@ -244,12 +255,18 @@ fn Pass.write_takes(self, takes: [Take]) {
   }
 
   claim io.File.write_at.calls.size <= 1
+  claim never uses files except [io.File.write_at]
 
   first = takes.first() else return
   @outputs.takes.write_at(@layout.offset(first.index), @layout.lines(takes))
 }
 
 fn Pass.finish(self, totals: Totals) {
+  // It does nothing to the audio but cut it to length.
+  claim never uses files except [io.File.write_at, io.File.resize]
+  claim before io.File.write_at(file, _, _) { file.name == @outputs.takes.name }
+  claim io.File.resize.calls.size <= 1
+
   claim if succeeds and totals.last_take is some(last) {
     any Pass.write_takes(_, takes) returned _ { takes == [last] }
   }

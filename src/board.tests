@@ -51,3 +51,15 @@ test "in any order of workers, each block gets the tally that one thread would" 
     expect Board.written_count() == summaries.size
   }
 }
+
+test "workers that are held up by one slow block don't wake each other" with Board = Ring(32, 32) {
+  _ = tasks.map_index(32, _ => {
+    block = claim_block() else panic("there's a block for each worker")
+    _ = tasks.sleep(if block == 0 { 1s } else { 1ms * block })
+    _ = look_back(block, Summary.silence(1), minimum)
+    finish_block(block)
+  })
+
+  // Each finds once that the slow block has no status yet.
+  expect Board.status.calls.count(call => call.result is some(none)) == 31
+}

@@ -63,3 +63,51 @@ test "workers that are held up by one slow block don't wake each other" with Boa
   // Each finds once that the slow block has no status yet.
   expect Board.status.calls.count(call => call.result is some(none)) == 31
 }
+
+type Wait = room | status(Size) | writes
+type Change = publish(Size) | finish(Size)
+
+// Counts the times that any waiting worker has looked at the board.
+fn looks() -> Int {
+  Board.try_claim.calls.size + Board.status.calls.size + Board.written_count.calls.size
+}
+
+test "a waiting worker is woken just when its wait is over" with Board = Ring(9, 3) {
+  for block in 0..3 { expect claim_block() == block }
+  (wait, awaited) = each(
+    (Wait.room, Change.finish(0)),
+    (Wait.writes, Change.finish(0)),
+    (Wait.status(0), Change.publish(0)),
+    (Wait.status(1), Change.publish(1)),
+    (Wait.status(2), Change.publish(2)),
+  )
+  change = each(Change.publish(each(0..3)), Change.finish(each(0..3)))
+  (is_over, _) = tasks.race(
+    () => {
+      {
+        match wait {
+          :room => _ = claim_block()
+          :status(block) => _ = wait_for_status(block)
+          :writes => wait_for_writes_before(1)
+        }
+      } catch _ {
+        return false
+      }
+
+      true
+    },
+    () => {
+      _ = tasks.sleep(1s)
+      looked = looks()
+      match change {
+        :publish(block) => Board.publish(block, :summarized(Summary.silence(1)))
+        :finish(block) => finish_block(block)
+      }
+
+      _ = tasks.sleep(1s)
+      expect looks() - looked == Int(change == awaited)
+    },
+  )
+
+  expect is_over == (change == awaited)
+}

@@ -22,14 +22,18 @@ pub data Stopped {}
 //
 // A block is claimed only once the one `window` before it is written, and so settled. No look-back
 // passes that one. Up to `window` blocks are in hand at once, so twice that many slots are enough.
+//
+// A change wakes only the workers that it concerns. If it woke them all, then with many threads
+// they'd spend most of their time fighting for the board's lock.
 pub port type Ring {
   blocks: Size,
   window: Size,
   slots: List<Slot?>,
   claimed: Size = 0,
-  written: Size = 0,  // Every block before this one has been written.
-  changed: tasks.Notify,
-} where window >= 1, slots.size == 2 * window
+  written: Size = 0,              // Every block before this one has been written.
+  advanced: tasks.Notify,         // Woken when `written` rises.
+  published: List<tasks.Notify>,  // Each is woken when its slot gets a status.
+} where window >= 1, slots.size == 2 * window, published.size == slots.size
   claim @written <= @claimed <= min(@blocks, @written + @window)
   // Each block that's in hand has its slot, and so do the `window` blocks before them.
   claim every block in max(@claimed - 2 * @window, 0)..@claimed {
@@ -41,12 +45,18 @@ pub port type Ring {
 pub locked port Board = Ring
 
 pub fn Ring.new(blocks: Size, window: Size) -> Ring {
-  Ring { blocks, window, slots: List.filled(2 * window, none), changed: tasks.Notify.new() }
+  Ring {
+    blocks,
+    window,
+    slots: List.filled(2 * window, none),
+    advanced: tasks.Notify.new(),
+    published: List.filled_by(2 * window, _ => tasks.Notify.new()),
+  }
 }
 
 // Returns the next block to work on, or none if they've all been claimed.
 pub fn claim_block() -> Size? {
-  match wait_for(() => Board.try_claim()) {
+  match wait_for(Board.write_notifier(), () => Board.try_claim()) {
     :block(block) => block
     :all_claimed => none
   }
@@ -113,7 +123,7 @@ pub fn look_back(block: Size, summary: Summary, minimum: Minimum) -> Tally {
 fn wait_for_status(block: Size) -> Status {
   claim before Board.status(asked) { asked == block }
 
-  wait_for(() => Board.status(block))
+  wait_for(Board.status_notifier(block), () => Board.status(block))
 }
 
 spec fn Status.is_true_of(self, blocks: Blocks, block: Int) -> Bool {
@@ -135,7 +145,7 @@ pub fn wait_for_writes_before(block: Size) {
     any Board.written_count() returned count { count >= block }
   }
 
-  if not Board.notifier().wait_until(forever, () => Board.written_count() >= block) {
+  if not Board.write_notifier().wait_until(forever, () => Board.written_count() >= block) {
     fail Stopped {}
   }
 }
@@ -150,12 +160,16 @@ pub fn final_tally() -> Tally {
   whole
 }
 
-fn wait_for<T: Owned>(poll: nonblocking fn() -> T?) -> T {
-  :ok(found) = Board.notifier().wait_for_item(poll) else fail Stopped {}
+fn wait_for<T: Owned>(notifier: tasks.Notify, poll: nonblocking fn() -> T?) -> T {
+  :ok(found) = notifier.wait_for_item(poll) else fail Stopped {}
   found
 }
 
-internal fn Ring.notifier(self) -> tasks.Notify { @changed }
+internal fn Ring.write_notifier(self) -> tasks.Notify { @advanced }
+
+internal fn Ring.status_notifier(self, block: Size) -> tasks.Notify {
+  @published[block % @slots.size]
+}
 
 internal fn Ring.written_count(self) -> Size { @written }
 
@@ -197,7 +211,7 @@ internal fn Ring.publish(edit self, block: Size, status: Status) {
   claim @claimed == old @claimed and @written == old @written
 
   @slot(block).status = status
-  @changed.wake_all()
+  @status_notifier(block).wake_all()
 }
 
 internal fn Ring.mark_written(edit self, block: Size) {
@@ -211,7 +225,7 @@ internal fn Ring.mark_written(edit self, block: Size) {
 
   @slot(block).is_written = true
   while @written < @claimed and @slot(@written).is_written { @written += 1 }
-  @changed.wake_all()
+  if @written > block { @advanced.wake_all() }
 }
 
 fn Ring.slot(self, block: Size) -> edit Slot {

@@ -72,7 +72,7 @@ fn looks() -> Int {
   Board.try_claim.calls.size + Board.status.calls.size + Board.written_count.calls.size
 }
 
-test "a waiting worker is woken just when its wait is over" with Board = Ring(9, 3) {
+test "a waiting worker is woken by just the changes that concern it" with Board = Ring(9, 3) {
   for block in 0..3 { expect claim_block() == block }
   (wait, awaited) = each(
     (Wait.room, Change.finish(0)),

@@ -111,3 +111,23 @@ test "a waiting worker is woken by just the changes that concern it" with Board 
 
   expect is_over == (change == awaited)
 }
+
+test "however many workers wait for room, they look only a few times for each block" {
+  (workers, blocks) = (each(1, 2, 7, 32), each(0, 1, 200, 201))
+  with Board = Ring(blocks, 4 * workers) {
+    // The workers only claim. Blocks are finished one by one, so the window is nearly always full.
+    _ = tasks.all(
+      () => tasks.map_index(workers, _ => {
+        while claim_block() is not none {}
+      }),
+      () => {
+        for block in 0..blocks {
+          _ = tasks.sleep(1ms)
+          finish_block(block)
+        }
+      },
+    )
+
+    expect Board.try_claim.calls.size <= 2 * (blocks + workers)
+  }
+}

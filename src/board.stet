@@ -32,6 +32,7 @@ pub port type Ring {
   claimed: Size = 0,
   written: Size = 0,              // Every block before this one has been written.
   advanced: tasks.Notify,         // Woken when `written` rises.
+  freed: tasks.Notify,            // Woken each time that it passes another quarter of a window.
   published: List<tasks.Notify>,  // Each is woken when its slot gets a status.
 } where window >= 1, slots.size == 2 * window, published.size == slots.size
   claim @written <= @claimed <= min(@blocks, @written + @window)
@@ -50,13 +51,14 @@ pub fn Ring.new(blocks: Size, window: Size) -> Ring {
     window,
     slots: List.filled(2 * window, none),
     advanced: tasks.Notify.new(),
+    freed: tasks.Notify.new(),
     published: List.filled_by(2 * window, _ => tasks.Notify.new()),
   }
 }
 
 // Returns the next block to work on, or none if they've all been claimed.
 pub fn claim_block() -> Size? {
-  match wait_for(Board.write_notifier(), () => Board.try_claim()) {
+  match wait_for(Board.room_notifier(), () => Board.try_claim()) {
     :block(block) => block
     :all_claimed => none
   }
@@ -167,6 +169,8 @@ fn wait_for<T: Owned>(notifier: tasks.Notify, poll: nonblocking fn() -> T?) -> T
 
 internal fn Ring.write_notifier(self) -> tasks.Notify { @advanced }
 
+internal fn Ring.room_notifier(self) -> tasks.Notify { @freed }
+
 internal fn Ring.status_notifier(self, block: Size) -> tasks.Notify {
   @published[block % @slots.size]
 }
@@ -225,7 +229,13 @@ internal fn Ring.mark_written(edit self, block: Size) {
 
   @slot(block).is_written = true
   while @written < @claimed and @slot(@written).is_written { @written += 1 }
-  if @written > block { @advanced.wake_all() }
+  if @written <= block { return }
+  @advanced.wake_all()
+
+  // All who wait for room wake together, so they're left until there's enough to go around. That
+  // time always comes, since they wait only while a whole window of blocks is in hand.
+  quarter = @window.ceil_div(4)
+  if @written / quarter > block / quarter { @freed.wake_all() }
 }
 
 fn Ring.slot(self, block: Size) -> edit Slot {

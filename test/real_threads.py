@@ -56,7 +56,7 @@ def check_random_session(encoding, channels, minimum):
     frames = [random_frame(is_loud, encoding, channels) for is_loud in loud]
     Path("tape").write_bytes(b"".join(frames))
     expected = plain_version(frames, loud, minimum)
-    for threads, block_frames in [(1, 50_000), (2, 4096), (4, 1), (4, 97), (16, 13)]:
+    for threads, block_frames in [(1, 50_000), (2, 4096), (4, 1), (4, 97), (16, 13), (64, 3)]:
         options = ["-e", encoding, "-c", channels, "-r", 1000, "-m", f"{minimum}ms"]
         options += ["-j", threads, "--block-frames", block_frames]
         assert condense(*options) == expected, options

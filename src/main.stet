@@ -121,6 +121,8 @@ fn run(options: Options) -> u8 {
 }
 
 fn main() -> u8 {
+  claim never uses files except [condense]
+
   options = cli.read<Options>("condense") catch e { return cli.report(e) }
 
   // A signal cancels the work, which then removes its unfinished files.

@@ -32,10 +32,10 @@ pub fn save<T: Owned, E>(path: Path, input: io.Stat, fill: fn(Outputs) -> T fail
 
   claim if succeeds { is_in_place(takes_draft, takes_name) }
 
-  // It has no other way to change a file.
+  // It has no other way to read or change a file.
   claim never uses files except [
-    files.read,
     fill,
+    io.Folder.stat,
     io.Folder.open_or_create,
     io.Folder.lock,
     io.Folder.create_new,

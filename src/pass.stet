@@ -131,6 +131,9 @@ fn read_fully(input: io.File, at: Size, edit into: [u8]) {
 
 // A file that's made as it's read may hold more than its size says.
 fn check_ends_at(input: io.File, end: Size) {
+  claim never uses files except [Disk.read_at]
+  claim before Disk.read_at(_, at, _) { at == end }
+
   var beyond: [u8; 1] = [0]
   match Disk.read_at(input.handle, end, edit beyond) {
     :ok(size) => if size > 0 { fail input.error(:changed) }

@@ -18,6 +18,9 @@ pub type Threads = Int where 1 <= it <= 256  // The runtime starts no more.
 
 pub data Job {
   frames: Size,
+  bytes_before: Size = 0,  // What the recording has before its samples, which isn't audio.
+  bytes_after: Size = 0,   // The same after them.
+  header_bytes: Size = 0,  // The room to leave at the start of the condensed file.
   rule: Rule,
   rate: Rate,
   block_frames: BlockFrames,
@@ -47,13 +50,15 @@ pub fn run(job: Job, input: io.File, outputs: Outputs) -> Totals {
 
   // Only the workers read samples or write audio.
   claim never uses files except [Pass.work, io.File.sync, check_ends_at, Pass.finish]
-  claim before check_ends_at(_, end) { end == job.frames * job.rule.frame_bytes }
+  claim before check_ends_at(_, end) {
+    end == job.bytes_before + job.frames * job.rule.frame_bytes + job.bytes_after
+  }
 
   pass = Pass { job, layout: Layout(job.frames, job.rate), input, outputs }
   blocks = job.frames.ceil_div(job.block_frames)
   with Board = Ring(blocks, window_per_thread * job.threads), Backlog = Counter(job.sync_bytes) {
     _ = tasks.all(() => pass.run_workers(), () => write_behind.keep_syncing(outputs.audio))
-    check_ends_at(input, job.frames * job.rule.frame_bytes)
+    check_ends_at(input, job.bytes_before + job.frames * job.rule.frame_bytes + job.bytes_after)
     totals = board.final_tally().finish(job.rule.minimum)
     if totals.kept + totals.removed != job.frames { panic("every frame is kept or removed") }
     pass.finish(totals)
@@ -68,6 +73,7 @@ fn Pass.run_workers(self) {
 
 fn Pass.work(self) {
   spec block_bytes = @job.block_frames * @job.rule.frame_bytes
+  spec samples_end = @job.bytes_before + @job.frames * @job.rule.frame_bytes
 
   // It reads each block that it claims, once, and nothing else.
   claim never uses files except [read_fully, Pass.condense_block]
@@ -75,12 +81,14 @@ fn Pass.work(self) {
     read_fully.calls.size < board.claim_block.calls.size
       and file.name == @input.name
       and last board.claim_block returned some(index)
-      and at == index * block_bytes
-      and at + into.size == min(at + block_bytes, @job.frames * @job.rule.frame_bytes)
+      and at == @job.bytes_before + index * block_bytes
+      and at + into.size == min(at + block_bytes, samples_end)
   }
 
   claim before Pass.condense_block(_, index, samples) {
-    last read_fully(_, at, filled) returned _ and at == index * block_bytes and filled == samples
+    last read_fully(_, at, filled) returned _
+      and at == @job.bytes_before + index * block_bytes
+      and filled == samples
   }
 
   // A block is reported as written only once it is, and none that's claimed is left out.
@@ -102,7 +110,7 @@ fn Pass.work(self) {
     size = min(@job.block_frames, @job.frames - start) * @job.rule.frame_bytes
     buffer.grow_to(size, 0)
     edit samples = buffer[..size]
-    read_fully(@input, start * @job.rule.frame_bytes, edit samples)
+    read_fully(@input, @job.bytes_before + start * @job.rule.frame_bytes, edit samples)
     @condense_block(index, edit samples)
     board.finish_block(index)
 
@@ -235,13 +243,13 @@ fn Pass.wait_for_cut_silences(self, through_block: Tally) {
 
 fn Pass.write_audio(self, frame: Size, samples: [u8]) {
   claim if succeeds {
-    was_written(@outputs.audio, frame * @job.rule.frame_bytes, samples)
+    was_written(@outputs.audio, @job.header_bytes + frame * @job.rule.frame_bytes, samples)
   }
 
   claim io.File.write_at.calls.size <= 1
   claim never uses files except [io.File.write_at]
 
-  @outputs.audio.write_at(frame * @job.rule.frame_bytes, samples)
+  @outputs.audio.write_at(@job.header_bytes + frame * @job.rule.frame_bytes, samples)
   write_behind.note_write(samples.size)
 }
 
@@ -277,12 +285,12 @@ fn Pass.finish(self, totals: Totals) {
   claim if succeeds {
     last io.File.resize(file, size) returned _
       and file.name == @outputs.audio.name
-      and size == totals.kept * @job.rule.frame_bytes
+      and size == @job.header_bytes + totals.kept * @job.rule.frame_bytes
   }
 
   @outputs.takes.write_at(0, @layout.header())
   if totals.last_take is some(last) { @write_takes([last]) }
 
   // Drop any provisional silence that nothing has written over.
-  @outputs.audio.resize(totals.kept * @job.rule.frame_bytes)
+  @outputs.audio.resize(@job.header_bytes + totals.kept * @job.rule.frame_bytes)
 }

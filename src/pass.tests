@@ -15,7 +15,10 @@ fn condense_tape(
 ) -> Totals {
   rule = Rule(:s16, 2, -60.0, minimum)
   frames = reported_frames else (Fs.files["tape"].size / rule.frame_bytes)
-  job = Job { frames, rule, rate: 1000, block_frames, threads, sync_bytes: 12 }
+  run_job(Job { frames, rule, rate: 1000, block_frames, threads, sync_bytes: 12 })
+}
+
+fn run_job(job: Job) -> Totals {
   outputs = Outputs { audio: io.create_new("audio", none), takes: io.create_new("takes", none) }
   run(job, io.open("tape"), outputs)
 }
@@ -39,6 +42,33 @@ test "in any order of workers, both files match the model" (
 ) {
   loud = model.expand(runs)
   expect_model(loud, minimum, simulate(only: [], () => condense(loud, minimum, block_frames)))
+}
+
+test "what surrounds the samples isn't audio, and the header's room is left blank" (
+  runs: Runs,
+  minimum: SmallMinimum,
+  block_frames: SmallBlock,
+  before: List<u8>,
+  after: List<u8>,
+  header_bytes: u8,
+) {
+  loud = model.expand(runs)
+  Fs.files["tape"] = before + model.recording(loud) + after
+  job = Job {
+    frames: loud.size,
+    bytes_before: before.size,
+    bytes_after: after.size,
+    header_bytes,
+    rule: Rule(:s16, 2, -60.0, minimum),
+    rate: 1000,
+    block_frames,
+    threads: 3,
+    sync_bytes: 12,
+  }
+
+  _ = simulate(only: [], () => run_job(job))
+  expect io.read("audio") == List.filled(header_bytes, u8(0)) + model.condensed(loud, minimum)
+  expect io.read_text("takes") == model.take_list(loud, minimum)
 }
 
 test "a late write of provisional silence never erases music" {

@@ -17,3 +17,22 @@ pub fn extensible_format(tag: Int, bits: Int, channels: Int, rate: Int) -> List<
   extension = number(22, 2) + number(bits, 2) + number(3, 4) + number(tag, 4) + guid
   plain_format(0xfffe, bits, channels, rate) + extension
 }
+
+pub fn chunk(name: [u8], body: [u8]) -> List<u8> {
+  concat([name, number(body.size, 4), body, List.filled(body.size % 2, u8(0))])
+}
+
+pub fn riff(chunks: [List<u8>]) -> List<u8> { chunk("RIFF", concat(["WAVE", chunks.flatten()])) }
+
+pub fn rf64(chunks: [List<u8>]) -> List<u8> {
+  concat(["RF64", number(-1, 4), "WAVE", chunks.flatten()])
+}
+
+pub fn ds64(riff_bytes: Int, audio_bytes: Int, frames: Int) -> List<u8> {
+  chunk("ds64", number(riff_bytes, 8) + number(audio_bytes, 8) + number(frames, 8) + number(0, 4))
+}
+
+// An RF64 file's `data` chunk, which doesn't give its own size.
+pub fn long_data(audio: [u8]) -> List<u8> {
+  concat(["data", number(-1, 4), audio, List.filled(audio.size % 2, u8(0))])
+}

@@ -1,0 +1,127 @@
+import system { FakeDisk }
+import ./wav_model { chunk, ds64, long_data, number, plain_format, rf64, riff }
+
+with Fs, Disk, FileInfo, FileControl = FakeDisk.new()
+
+// A frame is three bytes, so the audio's size can be odd.
+const mono = plain_format(1, 24, 1, 1000)
+const fmt = chunk("fmt ", mono)
+const two_frames = chunk("data", "onetwo")
+
+fn read_file(file: [u8]) -> Wav? {
+  Fs.files["tape"] = copy file
+  read_wav(io.open("tape"), file.size)
+}
+
+fn audio_in(file: [u8]) -> List<u8> {
+  wav = read_file(file) else panic("it begins as a WAV does")
+  copy file[wav.audio.start..wav.audio.end()]
+}
+
+// Chunks that are easily taken for the ones that matter, in their names and in their bodies.
+fn decoys(bodies: [List<u8>]) -> List<u8> {
+  names = ["DATA", "LIST", "fmt~", "    "]
+  bodies.flat_map(body => chunk(names[body.size % 4], body + fmt + two_frames))
+}
+
+test "only the data chunk is audio, and it's found without reading it or any skipped chunk" (
+  frames: List<[u8; 3]>,
+  others: [List<List<u8>>; 3],
+  is_rf64: Bool,
+) {
+  audio = frames.flat_map(frame => copy frame[..])
+  (first, middle, last) = (decoys(others[0]), decoys(others[1]), decoys(others[2]))
+  file = if is_rf64 {
+    rf64([ds64(0, audio.size, 0), first, fmt, middle, long_data(audio), last])
+  } else {
+    riff([first, fmt, middle, chunk("data", audio), last])
+  }
+
+  start = file.size - last.size - audio.size % 2 - audio.size
+  expect read_file(file) == Wav {
+    format: Format { encoding: :s24, channels: 1, rate: 1000 },
+    format_chunk: FormatChunk {
+      head: mono,
+      rest: Extent { start: start - 8 - middle.size, size: 0 },
+    },
+    audio: Extent { start, size: audio.size },
+  }
+
+  headers = 2 + others.sum(bodies => bodies.size) + Int(is_rf64)
+  expect Disk.read_at.calls.sum(call => if call.result is :ok(size) { size } else { 0 })
+    == 12 + 8 * headers + mono.size + 8 * Int(is_rf64)
+}
+
+test "a file is raw unless its first 12 bytes are a WAV's" {
+  for start in [
+    "", "RIFF....WAV", "RIFF....AVI LIST", "RIFX....WAVE", "BW64....WAVE", "riff....WAVE",
+  ] {
+    expect read_file(start) is none
+  }
+
+  expect read_file(each("RIFF....WAVE", "RF64....WAVE")) fails Damage.missing("fmt")
+}
+
+test "the size in the first 12 bytes is ignored" {
+  expect audio_in(concat(["RIFF", number(each(0, 4, 43, -1), 4), "WAVE", fmt, two_frames]))
+    == "onetwo"
+}
+
+test "only the last chunk may lack its pad byte" {
+  (odd_audio, odd_note) = (chunk("data", "one"), chunk("note", "a"))
+  file = riff(if each(true, false) { [fmt, odd_audio] } else { [fmt, odd_audio, odd_note] })
+  expect audio_in(file[..file.size - 1]) == "one"
+  expect read_file(riff([copy odd_note[..9], fmt, odd_audio])) fails :no_chunk_at(22)
+}
+
+test "a transfer that's cut short anywhere in its audio or before it is refused" {
+  file = each(riff([fmt, two_frames]), rf64([ds64(0, 6, 2), fmt, long_data("onetwo")]))
+  for size in 12..file.size { expect read_file(file[..size]) fails Damage }
+  expect read_file(file[..file.size - 3]) fails Damage.cut_short("data")
+}
+
+test "whatever follows the stated audio has to be chunks" {
+  for extra in 1..=16 {
+    expect read_file(riff([fmt, chunk("data", []), List.filled(extra, u8(0))])) fails :no_chunk_at(
+      44
+    )
+  }
+
+  expect read_file(riff([fmt, two_frames, copy "loudloud".bytes])) fails Damage.cut_short("loud")
+}
+
+test "a name is four printable ASCII characters" {
+  var name = copy "note".bytes
+  name[each(0..4)] = each(0, 0x1f, 0x7f, 0x80, 0xff)
+  expect read_file(riff([fmt, two_frames, chunk(name, [])])) fails :no_chunk_at(50)
+}
+
+test "there's one fmt, and later one data of whole frames" {
+  expect read_file(riff([fmt])) fails Damage.missing("data")
+  expect read_file(riff([two_frames, fmt])) fails Damage.data_too_early("fmt")
+  expect read_file(riff([fmt, fmt, two_frames])) fails Damage.repeated("fmt")
+  expect read_file(riff([fmt, two_frames, fmt])) fails Damage.repeated("fmt")
+  expect read_file(riff([fmt, chunk("data", []), two_frames])) fails Damage.repeated("data")
+  expect read_file(riff([fmt, chunk("data", "four")])) fails :partial_frame(4, 3)
+}
+
+test "RF64 takes its audio's size from one ds64, and RIFF never does" {
+  (sizes, audio) = (ds64(0, 6, 2), long_data("onetwo"))
+  expect audio_in(rf64([fmt, sizes, concat(["data", number(each(0, 3, 6), 4), "onetwo"])]))
+    == "onetwo"
+  expect audio_in(riff([ds64(0, 3, 1), fmt, two_frames])) == "onetwo"
+  expect read_file(riff([sizes, fmt, audio])) fails Damage.cut_short("data")
+  expect read_file(rf64([fmt, two_frames, sizes])) fails Damage.data_too_early("ds64")
+  expect read_file(rf64([sizes, sizes, fmt, audio])) fails Damage.repeated("ds64")
+  expect read_file(rf64([chunk("ds64", sizes[8..35]), fmt, audio])) fails :short_ds64
+  expect read_file(rf64([
+    ds64(0, each(9, (1 << 32) + 6, -1), 2),
+    fmt,
+    audio,
+  ])) fails Damage.cut_short("data")
+}
+
+test "a file that ends before its size says has changed" {
+  Fs.files["tape"] = riff([fmt, two_frames])
+  expect read_wav(io.open("tape"), 100) fails io.Error { reason: :changed, .. }
+}

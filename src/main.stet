@@ -81,7 +81,7 @@ fn condense(options: Options) -> Totals {
   if stat.kind is :folder { fail input.error(:is_folder) }
   if stat.kind is not :file { fail input.error(:not_file) }
   job = plan(options, stat.size)
-  output_folder.save(options.folder.path(), stat, outputs => {
+  output_folder.save(options.folder.path(), :raw, stat, outputs => {
     totals = pass.run(job, input, outputs)
     if input.stat() != stat { fail input.error(:changed) }
     totals

@@ -124,7 +124,7 @@ test "whenever a signal comes, it leaves one whole result and no draft" with sce
   with_tool(() => {
     expect run_command(command(5)).exit_code == 0
     signal: unix.SignalKind = each(:int, :term, :hup)
-    operation = each(1..=70)
+    operation = each(1..=100)
     running = start_command(command(3))
     (exit_code, sent) = sim.pause_at_file_operation(
       operation,
@@ -133,7 +133,7 @@ test "whenever a signal comes, it leaves one whole result and no draft" with sce
       _ => running.signal(signal),
     )
 
-    if operation == 70 { expect sent is none }  // So no operation was left out.
+    if operation == 100 { expect sent is none }  // So no operation was left out.
     expect exit_code == if sent is none { 0 } else { Int(signal.exit_code()) }
     expect not holds_draft()
     if running.stderr() == "condense: interrupted\n" {
@@ -153,7 +153,7 @@ test "a recording that's rewritten during the run isn't mixed with the old one" 
   with_tool(() => {
     // The second is as long as the session, so only its modification time gives it away.
     other = drawn(each("##.....###.#.....####....##", "##.....###.#.....####."))
-    operation = each(1..=70)
+    operation = each(1..=100)
     (outcome, rewrite) = sim.pause_at_file_operation(
       operation,
       1m,
@@ -161,7 +161,7 @@ test "a recording that's rewritten during the run isn't mixed with the old one" 
       _ => write_file("tape", model.recording(other)),
     )
 
-    if operation == 70 { expect rewrite is none }  // So no operation was left out.
+    if operation == 100 { expect rewrite is none }  // So no operation was left out.
     if outcome.exit_code == 0 {
       expect holds_result(3) or read_file_bytes("out/condensed.raw") == model.condensed(other, 3)
     } else {

@@ -4,67 +4,97 @@ import system { FakeDisk }
 with Fs, Disk, FileInfo, FileControl = FakeDisk.new()
 
 // Saves a result whose files both say which run made them, and calls `then` once they're written.
-fn save_run(label: Str, then: fn()) {
+fn save_run(label: Str, kind: AudioKind, then: fn()) {
   if not io.exists("tape") { io.save("tape", [1, 2]) }
-  save("out", io.open("tape").stat(), outputs => {
+  save("out", kind, io.open("tape").stat(), outputs => {
     outputs.audio.write_at(0, "{label} audio")
     outputs.takes.write_at(0, "{label} takes")
     then()
   })
 }
 
-fn holds_only(label: Str) -> Bool {
-  io.list_names("out") == [audio_name, takes_name]
-    and io.read_text("out/{audio_name}") == "{label} audio"
+// Saves an earlier result of each kind, and returns that with each kind for the next.
+fn after_old_run() -> (AudioKind, AudioKind) {
+  (old_kind, kind) = (each(AudioKind.all), each(AudioKind.all))
+  save_run("old", old_kind, () => {})
+  (old_kind, kind)
+}
+
+// Says whether a result is whole, and has no other audio beside it.
+fn holds(label: Str, kind: AudioKind) -> Bool {
+  io.list_names("out").filter(name => not name.ends_with(".partial")) == [kind.file, takes_name]
+    and io.read_text("out/{kind.file}") == "{label} audio"
     and io.read_text("out/{takes_name}") == "{label} takes"
 }
 
+fn holds_only(label: Str, kind: AudioKind) -> Bool {
+  holds(label, kind) and io.list_names("out").size == 2
+}
+
+test "a run replaces the earlier result, keeps its permissions, and clears away every draft" {
+  (old_kind, kind) = after_old_run()
+  file_details.chmod("out/{old_kind.file}", 0o600)
+  for name in ["condensed.raw", "condensed.wav", "takes.txt"] { io.save("out/{name}.partial", "x") }
+  save_run("new", kind, () => {})
+  expect holds_only("new", kind)
+  expect file_details.metadata("out/{kind.file}", follow: false)?.mode == 0o600
+}
+
+test "a folder under either audio name stops a run before it changes anything" {
+  (old_kind, kind) = after_old_run()
+  io.make_folders("out/{old_kind.other().file}")
+  expect save_run("new", kind, () => {}) fails io.Error { reason: :is_folder, .. }
+  io.remove("out/{old_kind.other().file}")
+  expect holds_only("old", old_kind)
+}
+
 test "if either draft can't be synced, the earlier result is left whole" {
-  save_run("old", () => {})
+  (old_kind, kind) = after_old_run()
   good_syncs = each(0, 1)
-  expect save_run("new", () => Disk.syncs_before_failure = good_syncs) fails io.Error { .. }
-  expect holds_only("old")
+  expect save_run("new", kind, () => Disk.syncs_before_failure = good_syncs) fails io.Error { .. }
+  expect holds_only("old", old_kind)
 }
 
 test "after a power cut, the earlier result is whole or both new files are" {
-  save_run("old", () => {})
-  changes = each(0..=12)
+  (old_kind, kind) = after_old_run()
+  changes = each(0..=14)
   var is_saved = true
-  save_run("new", () => Disk.power_loss_after = changes) catch _ { is_saved = false }
-  if changes == 12 { expect is_saved }  // So no change was left out.
+  save_run("new", kind, () => Disk.power_loss_after = changes) catch _ { is_saved = false }
+  if changes == 14 { expect is_saved }  // So no change was left out.
   Disk.restart(each(0..10))
 
   if is_saved {
-    expect holds_only("new")
+    expect holds_only("new", kind)
   } else if io.exists("out/{takes_name}") {
-    expect (io.read_text("out/{audio_name}"), io.read_text("out/{takes_name}")) is (
-      "old audio",
-      "old takes",
-    ) | ("new audio", "new takes")
+    expect holds("old", old_kind) or holds("new", kind)
   } else {
-    audio = if io.exists("out/{audio_draft}") { audio_draft } else { audio_name }
+    audio = if io.exists("out/{kind.draft}") { kind.draft } else { kind.file }
     expect io.read_text("out/{audio}") == "new audio"
     expect io.read_text("out/{takes_draft}") == "new takes"
   }
 }
 
 test "whichever change fails, no draft is left, and nor is a new take list" {
-  save_run("old", () => {})
-  changes = each(0..=12)
+  (old_kind, kind) = after_old_run()
+  changes = each(0..=14)
   var is_saved = true
-  save_run("new", () => Disk.failing_changes = [changes]) catch _ { is_saved = false }
-  if changes == 12 { expect is_saved }  // So no change was left out.
+  save_run("new", kind, () => Disk.failing_changes = [changes]) catch _ { is_saved = false }
+  if changes == 14 { expect is_saved }  // So no change was left out.
 
   if is_saved {
-    expect holds_only("new")
+    expect holds_only("new", kind)
   } else {
-    expect holds_only("old") or io.list_names("out") == [audio_name]
+    left = io.list_names("out")
+    expect holds_only("old", old_kind)
+      or left == [old_kind.file]
+      or left == [kind.file]
+      or (left.is_empty() and kind != old_kind)
   }
 }
 
 test "a recording that's linked into the folder is never changed" {
-  save_run("old", () => {})
-  name = each(audio_name, takes_name, audio_draft, takes_draft)
+  (_, kind) = after_old_run()
+  name = each("condensed.raw", "condensed.wav", "takes.txt") + each("", ".partial")
   link: Path = "out/{name}"
   io.remove(link)
   is_hard = each(true, false)
@@ -75,12 +105,12 @@ test "a recording that's linked into the folder is never changed" {
   }
 
   if is_hard {
-    expect save_run("new", () => {}) fails WouldReplaceInput {}
+    expect save_run("new", kind, () => {}) fails WouldReplaceInput {}
   } else if name.ends_with(".partial") {
-    save_run("new", () => {})
-    expect holds_only("new")
+    save_run("new", kind, () => {})
+    expect holds_only("new", kind)
   } else {
-    expect save_run("new", () => {}) fails io.Error { reason: :link, .. }
+    expect save_run("new", kind, () => {}) fails io.Error { reason: :link, .. }
   }
 
   expect io.read("tape") == [1, 2]

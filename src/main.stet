@@ -5,11 +5,14 @@ import io
 import sockets
 import ./block { Rule }
 import ./board { Stopped }
-import ./output_folder { WouldReplaceInput }
+import ./output_folder { AudioKind, WouldReplaceInput }
 import ./pass { BlockFrames, Job, Threads }
 import ./pcm { Channels, Decibels, Encoding }
 import ./tally { Totals }
 import ./timecode { Rate }
+import ./wav_format { Format }
+import ./wav_reader { Extent, FormatChunk }
+import ./wav_writer
 
 // A block of this size stays in a core's cache from its read to its write. Larger ones were no
 // faster, and half this size was a few percent slower.
@@ -20,7 +23,8 @@ const sync_bytes = 16 << 20
 
 type MinSilence = Duration where it > 0s, "has to be longer than 0s"
 
-// Cuts the long silences from a file of raw samples. Writes condensed.raw and takes.txt in FOLDER.
+// Cuts the long silences from a file of raw samples. Writes condensed.raw or condensed.wav, and
+// takes.txt, in FOLDER.
 data Options {
   recording: cli.File,
   folder: cli.File,
@@ -31,6 +35,7 @@ data Options {
   min_silence: MinSilence = 2s,  // the shortest silence to cut
   threads: Threads?,             // how many workers to run, if not one for each core
   block_frames: BlockFrames?,    // frames in a worker's block, if not 512 KiB of them
+  wav: Bool,                     // write a WAV, even if the recording is raw
 }
 
 Options is cli.Cli {
@@ -44,7 +49,10 @@ Options is cli.Cli {
   threads as "-j --threads"
 }
 
-type Refusal = minimum_too_long | partial_frame(bytes: Int, frame_bytes: Int)
+// A recording's samples. If they're to be saved as a WAV, this has its `fmt ` chunk.
+data Source { format: Format, audio: Extent, format_chunk: FormatChunk? }
+
+type Refusal = minimum_too_long | partial_frame(bytes: Int, frame_bytes: Int) | too_large_for_wav
 
 Refusal is Shown {
   fn text(self) -> LogLine {
@@ -52,19 +60,35 @@ Refusal is Shown {
       :minimum_too_long => "--min-silence is too long to count in frames"
       :partial_frame(bytes, frame_bytes) =>
         "{bytes} bytes don't divide into frames of {frame_bytes}. Check --encoding and --channels"
+      :too_large_for_wav =>
+        "--wav needs frames under 64 KiB, and under 4 GiB a second. Check --channels and --rate"
     }
   }
 }
 
-fn plan(options: Options, bytes: Size) -> Job {
-  minimum =
-    timecode.frames_lasting(options.min_silence, options.rate) else fail Refusal.minimum_too_long
-  rule = Rule(options.encoding, options.channels, options.threshold, minimum)
-  if bytes % rule.frame_bytes != 0 { fail Refusal.partial_frame(bytes, rule.frame_bytes) }
+fn raw_source(options: Options, bytes: Size) -> Source {
+  format = Format { encoding: options.encoding, channels: options.channels, rate: options.rate }
+  if bytes % format.frame_bytes() != 0 { fail Refusal.partial_frame(bytes, format.frame_bytes()) }
+  format_chunk: FormatChunk? = if options.wav {
+    FormatChunk { head: format.plain_body() else fail Refusal.too_large_for_wav }
+  } else {
+    none
+  }
+
+  Source { format, audio: Extent { start: 0, size: bytes }, format_chunk }
+}
+
+fn plan(options: Options, source: Source, file_bytes: Size) -> Job {
+  Format { encoding, channels, rate } = source.format
+  minimum = timecode.frames_lasting(options.min_silence, rate) else fail Refusal.minimum_too_long
+  rule = Rule(encoding, channels, options.threshold, minimum)
   Job {
-    frames: bytes / rule.frame_bytes,
+    frames: source.audio.size / rule.frame_bytes,
+    bytes_before: source.audio.start,
+    bytes_after: file_bytes - source.audio.end(),
+    header_bytes: source.format_chunk.map(chunk => wav_writer.header_bytes(chunk)) else 0,
     rule,
-    rate: options.rate,
+    rate,
     block_frames: options.block_frames else (default_block_bytes / rule.frame_bytes),
     threads: options.threads else cores.count(),
     sync_bytes,
@@ -73,16 +97,28 @@ fn plan(options: Options, bytes: Size) -> Job {
 
 fn condense(options: Options) -> Totals {
   // The recording is read by one pass, and by nothing else.
-  claim never uses files except [io.open, io.File.stat, output_folder.save, pass.run]
+  claim never uses files except [
+    io.open,
+    io.File.stat,
+    output_folder.save,
+    pass.run,
+    wav_writer.finish,
+  ]
   claim pass.run.calls.size <= 1
 
   input = io.open(options.recording.path())
   stat = input.stat()
   if stat.kind is :folder { fail input.error(:is_folder) }
   if stat.kind is not :file { fail input.error(:not_file) }
-  job = plan(options, stat.size)
-  output_folder.save(options.folder.path(), :raw, stat, outputs => {
+  source = raw_source(options, stat.size)
+  job = plan(options, source, stat.size)
+  kind: AudioKind = if source.format_chunk is none { :raw } else { :wav }
+  output_folder.save(options.folder.path(), kind, stat, outputs => {
     totals = pass.run(job, input, outputs)
+    if source.format_chunk is some(chunk) {
+      wav_writer.finish(outputs.audio, chunk, totals.kept, job.rule.frame_bytes)
+    }
+
     if input.stat() != stat { fail input.error(:changed) }
     totals
   })

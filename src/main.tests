@@ -6,24 +6,36 @@ import server/scenarios {
   write_file,
 }
 import ./model { drawn }
+import ./wav_model { plain_format }
 
 const session = drawn("....##..#...###.....#.")
+const stereo = plain_format(1, 16, 2, 1000)
 
 // At this rate a frame lasts a millisecond.
-fn command(minimum: Int) -> Text { "tape out -r 1000 -m {minimum}ms -j 2 --block-frames 8" }
+fn command(minimum: Int, kind: AudioKind = :raw) -> Text {
+  "tape out -r 1000 -m {minimum}ms -j 2 --block-frames 8{if kind is :wav { " --wav" } else { "" }}"
+}
 
 fn with_tool(scene: fn()) {
   tape = model.recording(session)
   scenarios.run(main, autostart: false, files: [("tape", tape)], scene)
 }
 
-fn holds_result(minimum: Int) -> Bool {
-  read_file_bytes("out/condensed.raw") == model.condensed(session, minimum)
-    and read_file("out/takes.txt") == model.take_list(session, minimum)
+fn holds_result(minimum: Int, kind: AudioKind = :raw) -> Bool {
+  audio = model.condensed(session, minimum)
+  files = (read_file_bytes("out/condensed.raw"), read_file_bytes("out/condensed.wav"))
+  is_right = match kind {
+    :raw => files == (audio, none)
+    :wav => files == (none, wav_model.condensed(stereo, audio))
+  }
+
+  is_right and read_file("out/takes.txt") == model.take_list(session, minimum)
 }
 
 fn holds_draft() -> Bool {
-  ["condensed.raw", "takes.txt"].any(name => read_file_bytes("out/{name}.partial") is not none)
+  ["condensed.raw", "condensed.wav", "takes.txt"].any(
+    name => read_file_bytes("out/{name}.partial") is not none
+  )
 }
 
 fn refused(exit_code: u8, message: Str) -> CommandResult {
@@ -39,8 +51,9 @@ test "it condenses a session, and reports the counts" with scenarios {
       takes: 3
 
       """
-    expect run_command(command(3)) == CommandResult { stdout }
-    expect holds_result(3)
+    kind = each(AudioKind.all)
+    expect run_command(command(3, kind)) == CommandResult { stdout }
+    expect holds_result(3, kind)
   })
 }
 
@@ -64,6 +77,32 @@ test "an empty recording has no takes" with scenarios {
     expect run_command("empty out").stdout.ends_with("takes: 0\n")
     expect read_file("out/condensed.raw") == ""
     expect read_file("out/takes.txt") == model.take_list([], 1)
+
+    expect run_command("empty out -r 1000 --wav").exit_code == 0
+    expect read_file_bytes("out/condensed.wav") == wav_model.condensed(stereo, [])
+  })
+}
+
+test "audio of an odd size is padded with a zero, and not with the silence that was cut"
+    with scenarios {
+  with_tool(() => {
+    write_file("odd", concat(["one", [7, 0, 0], [7, 0, 0]]))
+    expect run_command("odd out -e s24 -c 1 -r 1000 -m 2ms --block-frames 1 --wav").exit_code == 0
+    expect read_file_bytes("out/condensed.wav")
+      == wav_model.condensed(plain_format(1, 24, 1, 1000), "one")
+  })
+}
+
+test "--wav is refused if a header can't hold the format" with scenarios {
+  with_tool(() => {
+    write_file("empty", "")
+    format = each("-c 32768 -r 1", "-r {1 << 30}")
+    expect run_command("empty out {format}").exit_code == 0
+    expect run_command("empty out {format} --wav") == refused(
+      2,
+      "--wav needs frames under 64 KiB, and under 4 GiB a second. Check --channels and --rate",
+    )
+    expect read_file("out/condensed.raw") == ""
   })
 }
 
@@ -98,22 +137,26 @@ test "a device isn't taken for an empty recording" with scenarios {
 
 test "the recording is never replaced" with scenarios {
   with_tool(() => {
-    name = "out/{each("condensed.raw", "takes.txt")}{each("", ".partial")}"
+    name = "out/{each("condensed.raw", "condensed.wav", "takes.txt")}{each("", ".partial")}"
     write_file(name, "tape")
-    expect run_command("{name} out") == refused(2, "the results would replace the recording")
+    expect run_command("{name} out {each("", "--wav")}")
+      == refused(2, "the results would replace the recording")
     expect read_file(name) == "tape"
   })
 }
 
 test "whatever fails, a take list describes the audio beside it" with scenarios {
   with_tool(() => {
-    expect run_command(command(5)).exit_code == 0
-    outcome = simulate(() => run_command(command(3)))
+    (old_kind, kind) = (each(AudioKind.all), each(AudioKind.all))
+    expect run_command(command(5, old_kind)).exit_code == 0
+    outcome = simulate(() => run_command(command(3, kind)))
     if outcome.exit_code == 0 {
-      expect holds_result(3)
+      expect holds_result(3, kind)
     } else {
-      expect holds_result(5) or holds_result(3) or read_file_bytes("out/takes.txt") is none
-      expect run_command(command(3)).exit_code == 0 and holds_result(3)
+      expect holds_result(5, old_kind)
+        or holds_result(3, kind)
+        or read_file_bytes("out/takes.txt") is none
+      expect run_command(command(3, kind)).exit_code == 0 and holds_result(3, kind)
     }
 
     expect read_file_bytes("tape") == model.recording(session)
@@ -122,10 +165,11 @@ test "whatever fails, a take list describes the audio beside it" with scenarios 
 
 test "whenever a signal comes, it leaves one whole result and no draft" with scenarios {
   with_tool(() => {
-    expect run_command(command(5)).exit_code == 0
+    (old_kind, kind) = (each(AudioKind.all), each(AudioKind.all))
+    expect run_command(command(5, old_kind)).exit_code == 0
     signal: unix.SignalKind = each(:int, :term, :hup)
     operation = each(1..=100)
-    running = start_command(command(3))
+    running = start_command(command(3, kind))
     (exit_code, sent) = sim.pause_at_file_operation(
       operation,
       1m,
@@ -137,16 +181,16 @@ test "whenever a signal comes, it leaves one whole result and no draft" with sce
     expect exit_code == if sent is none { 0 } else { Int(signal.exit_code()) }
     expect not holds_draft()
     if running.stderr() == "condense: interrupted\n" {
-      expect holds_result(5)
+      expect holds_result(5, old_kind)
     } else {
-      expect holds_result(3)
+      expect holds_result(3, kind)
       expect sent is none or running.stderr().starts_with("condense: the result is saved")
     }
   })
 }
 
 test "two runs into one folder take turns" with scenarios {
-  with_tool(() => check_concurrent(command(3), command(5)))
+  with_tool(() => check_concurrent(command(3), command(5, each(AudioKind.all))))
 }
 
 test "a recording that's rewritten during the run isn't mixed with the old one" with scenarios {

@@ -36,3 +36,8 @@ pub fn ds64(riff_bytes: Int, audio_bytes: Int, frames: Int) -> List<u8> {
 pub fn long_data(audio: [u8]) -> List<u8> {
   concat(["data", number(-1, 4), audio, List.filled(audio.size % 2, u8(0))])
 }
+
+// What the program should write, if that's under 4 GiB.
+pub fn condensed(format: [u8], audio: [u8]) -> List<u8> {
+  riff([chunk("JUNK", [0; 28]), chunk("fmt ", format), chunk("data", audio)])
+}

@@ -7,9 +7,9 @@ import tasks
 import ./board { Stopped }
 import ./wav_format { Format }
 
-const signature_bytes = 12
-const chunk_header_bytes = 8
-const ds64_bytes = 28
+pub const signature_bytes = 12
+pub const chunk_header_bytes = 8
+pub const ds64_bytes = 28
 
 // A stretch of the recording, in bytes.
 pub data Extent { start: Size, size: Size }
@@ -47,6 +47,8 @@ pub Damage is Shown {
 }
 
 pub fn Extent.end(self) -> Size { @start + @size }
+
+pub fn FormatChunk.size(self) -> Size { @head.size + @rest.size }
 
 // Returns none if the file doesn't begin as a WAV does.
 pub fn read_wav(input: io.File, file_bytes: Size) -> Wav? {

@@ -1,0 +1,79 @@
+// Makes a WAV of a file whose audio is already in place, by writing what goes around it.
+//
+//   RIFF or RF64, its size, WAVE
+//   JUNK or ds64
+//   fmt
+//   data
+//
+// The workers need the audio's offset before anyone knows whether it will reach 4 GiB. So a RIFF
+// file keeps the room for a `ds64` chunk as `JUNK`, as EBU Tech 3306 advises.
+import io
+import ./wav_reader { FormatChunk, chunk_header_bytes, ds64_bytes, signature_bytes }
+
+const opening_bytes = signature_bytes + chunk_header_bytes + ds64_bytes
+
+// What RF64 has in place of a size that `ds64` gives.
+const see_ds64: u32 = 0xffff_ffff
+
+// The lengths of the finished file, and of its audio.
+data Sizes { file_bytes: Size, audio_bytes: Size, frames: Size }
+
+// Returns the offset of the audio.
+pub fn header_bytes(format: FormatChunk) -> Size {
+  opening_bytes + chunk_header_bytes + padded(format.size()) + chunk_header_bytes
+}
+
+// The file has to end where its audio does.
+pub fn finish(file: io.File, format: FormatChunk, frames: Size, frame_bytes: Size) {
+  (audio_start, audio_bytes) = (header_bytes(format), frames * frame_bytes)
+  write_pad(file, audio_start, audio_bytes)
+  sizes = Sizes { file_bytes: audio_start + padded(audio_bytes), audio_bytes, frames }
+
+  file.write_at(0, sizes.opening())
+  write_format(file, format)
+  file.write_at(audio_start - chunk_header_bytes, sizes.data_header())
+}
+
+fn write_format(file: io.File, format: FormatChunk) {
+  file.write_at(opening_bytes, chunk_header("fmt ", u32(format.size())) + format.head)
+  write_pad(file, opening_bytes + chunk_header_bytes, format.size())
+}
+
+// Follows a chunk's body with a pad byte, if it needs one.
+fn write_pad(file: io.File, start: Size, size: Size) {
+  if size % 2 == 1 { file.write_at(start + size, [0]) }
+}
+
+fn Sizes.is_rf64(self) -> Bool { @file_bytes >= 1 << 32 }
+
+// Returns all that comes before the `fmt ` chunk.
+fn Sizes.opening(self) -> List<u8> {
+  riff_bytes = @file_bytes - chunk_header_bytes
+  var bytes = if @is_rf64() {
+    chunk_header("RF64", see_ds64)
+  } else {
+    chunk_header("RIFF", u32(riff_bytes))
+  }
+
+  bytes.extend("WAVE")
+  if @is_rf64() {
+    bytes.extend(chunk_header("ds64", ds64_bytes))
+    bytes.put_le64(u64(riff_bytes))
+    bytes.put_le64(u64(@audio_bytes))
+    bytes.put_le64(u64(@frames))
+    bytes.put_le32(0)  // No other chunk's size needs 64 bits.
+  } else {
+    bytes.extend(chunk_header("JUNK", ds64_bytes))
+    bytes.grow_by(ds64_bytes, 0)
+  }
+
+  bytes
+}
+
+fn Sizes.data_header(self) -> List<u8> {
+  chunk_header("data", if @is_rf64() { see_ds64 } else { u32(@audio_bytes) })
+}
+
+fn chunk_header(name: [u8; 4], size: u32) -> List<u8> { concat([name, size.le_bytes()]) }
+
+fn padded(size: Size) -> Size { size + size % 2 }

@@ -10,8 +10,8 @@ import ./pass { BlockFrames, Job, Threads }
 import ./pcm { Channels, Decibels, Encoding }
 import ./tally { Totals }
 import ./timecode { Rate }
-import ./wav_format { Format }
-import ./wav_reader { Extent, FormatChunk }
+import ./wav_format { BadFormat, Format }
+import ./wav_reader { Damage, Extent, FormatChunk, Wav }
 import ./wav_writer
 
 // A block of this size stays in a core's cache from its read to its write. Larger ones were no
@@ -21,16 +21,18 @@ const default_block_bytes = 512 << 10
 // The audio is sent to the disk whenever this much of it is waiting.
 const sync_bytes = 16 << 20
 
+const default_raw_format = Format { encoding: :s16, channels: 2, rate: 48_000 }
+
 type MinSilence = Duration where it > 0s, "has to be longer than 0s"
 
-// Cuts the long silences from a file of raw samples. Writes condensed.raw or condensed.wav, and
+// Cuts the long silences from a WAV or from raw samples. Writes condensed.raw or condensed.wav, and
 // takes.txt, in FOLDER.
 data Options {
   recording: cli.File,
   folder: cli.File,
-  encoding: Encoding = :s16,     // the samples' type, in little-endian order
-  channels: Channels = 2,        // samples in a frame
-  rate: Rate = 48_000,           // frames in a second
+  encoding: Encoding?,           // the samples' type, little-endian, if not s16 or a WAV's own
+  channels: Channels?,           // samples in a frame, if not 2 or a WAV's own
+  rate: Rate?,                   // frames in a second, if not 48000 or a WAV's own
   threshold: Decibels = -60.0,   // the highest level that counts as silence, in dBFS
   min_silence: MinSilence = 2s,  // the shortest silence to cut
   threads: Threads?,             // how many workers to run, if not one for each core
@@ -52,7 +54,11 @@ Options is cli.Cli {
 // A recording's samples. If they're to be saved as a WAV, this has its `fmt ` chunk.
 data Source { format: Format, audio: Extent, format_chunk: FormatChunk? }
 
-type Refusal = minimum_too_long | partial_frame(bytes: Int, frame_bytes: Int) | too_large_for_wav
+type Refusal =
+  | minimum_too_long
+  | partial_frame(bytes: Int, frame_bytes: Int)
+  | too_large_for_wav
+  | disagrees(option: Text, found: Text)
 
 Refusal is Shown {
   fn text(self) -> LogLine {
@@ -62,12 +68,30 @@ Refusal is Shown {
         "{bytes} bytes don't divide into frames of {frame_bytes}. Check --encoding and --channels"
       :too_large_for_wav =>
         "--wav needs frames under 64 KiB, and under 4 GiB a second. Check --channels and --rate"
+      :disagrees(option, found) => "--{option} disagrees with the WAV, which says {found}"
     }
   }
 }
 
+// Returns the format that the options name, taking whatever they leave out from `known`.
+fn Options.format_or(self, known: Format) -> Format {
+  Format {
+    encoding: @encoding else known.encoding,
+    channels: @channels else known.channels,
+    rate: @rate else known.rate,
+  }
+}
+
+fn wav_source(options: Options, wav: Wav) -> Source {
+  (named, found) = (options.format_or(wav.format), wav.format)
+  if named.encoding != found.encoding { fail Refusal.disagrees("encoding", found.encoding.name) }
+  if named.channels != found.channels { fail Refusal.disagrees("channels", "{found.channels}") }
+  if named.rate != found.rate { fail Refusal.disagrees("rate", "{found.rate}") }
+  Source { format: found, audio: wav.audio, format_chunk: wav.format_chunk }
+}
+
 fn raw_source(options: Options, bytes: Size) -> Source {
-  format = Format { encoding: options.encoding, channels: options.channels, rate: options.rate }
+  format = options.format_or(default_raw_format)
   if bytes % format.frame_bytes() != 0 { fail Refusal.partial_frame(bytes, format.frame_bytes()) }
   format_chunk: FormatChunk? = if options.wav {
     FormatChunk { head: format.plain_body() else fail Refusal.too_large_for_wav }
@@ -95,11 +119,13 @@ fn plan(options: Options, source: Source, file_bytes: Size) -> Job {
   }
 }
 
-fn condense(options: Options) -> Totals {
-  // The recording is read by one pass, and by nothing else.
+// Returns the counts to print.
+fn condense(options: Options) -> Text {
+  // The samples are read by one pass. The rest only read what's around them.
   claim never uses files except [
     io.open,
     io.File.stat,
+    wav_reader.read_wav,
     output_folder.save,
     pass.run,
     wav_writer.finish,
@@ -110,17 +136,21 @@ fn condense(options: Options) -> Totals {
   stat = input.stat()
   if stat.kind is :folder { fail input.error(:is_folder) }
   if stat.kind is not :file { fail input.error(:not_file) }
-  source = raw_source(options, stat.size)
+  source = match wav_reader.read_wav(input, stat.size) {
+    some(wav) => wav_source(options, wav)
+    none => raw_source(options, stat.size)
+  }
+
   job = plan(options, source, stat.size)
   kind: AudioKind = if source.format_chunk is none { :raw } else { :wav }
   output_folder.save(options.folder.path(), kind, stat, outputs => {
     totals = pass.run(job, input, outputs)
     if source.format_chunk is some(chunk) {
-      wav_writer.finish(outputs.audio, chunk, totals.kept, job.rule.frame_bytes)
+      wav_writer.finish(input, outputs.audio, chunk, totals.kept, job.rule.frame_bytes)
     }
 
     if input.stat() != stat { fail input.error(:changed) }
-    totals
+    report(totals, job.rate)
   })
 }
 
@@ -139,9 +169,11 @@ fn report(totals: Totals, rate: Rate) -> Text {
 }
 
 fn run(options: Options) -> u8 {
-  totals = condense(options) catch failure {
+  counts = condense(options) catch failure {
     return match failure {
       Refusal(refusal) => io.report(2, "condense: {refusal}")
+      BadFormat(problem) => io.report(2, "condense: can't use this WAV: {problem}")
+      Damage(damage) => io.report(2, "condense: this WAV is damaged: {damage}")
       WouldReplaceInput(_) => io.report(2, "condense: the results would replace the recording")
       io.Error(e) if e.reason is not :canceled => io.report(1, "condense: {e}")
       io.Error(_) | Stopped(_) => io.report(1, "condense: interrupted")
@@ -149,7 +181,7 @@ fn run(options: Options) -> u8 {
   }
 
   // A plain print would block while nobody reads it, and a signal would go unheard.
-  io.write_stdout(report(totals, options.rate)) catch e {
+  io.write_stdout(counts) catch e {
     return io.report(3, "condense: the result is saved, but its counts weren't printed: {e}")
   }
 

@@ -6,19 +6,20 @@ import server/scenarios {
   write_file,
 }
 import ./model { drawn }
-import ./wav_model { plain_format }
+import ./wav_model { chunk, ds64, extensible_format, long_data, plain_format, rf64, riff }
 
 const session = drawn("....##..#...###.....#.")
 const stereo = plain_format(1, 16, 2, 1000)
 
 // At this rate a frame lasts a millisecond.
 fn command(minimum: Int, kind: AudioKind = :raw) -> Text {
-  "tape out -r 1000 -m {minimum}ms -j 2 --block-frames 8{if kind is :wav { " --wav" } else { "" }}"
+  "{if kind is :wav { "reel" } else { "tape" }} out -r 1000 -m {minimum}ms -j 2 --block-frames 8"
 }
 
 fn with_tool(scene: fn()) {
   tape = model.recording(session)
-  scenarios.run(main, autostart: false, files: [("tape", tape)], scene)
+  reel = riff([chunk("fmt ", stereo), chunk("data", tape), chunk("note", "loud!")])
+  scenarios.run(main, autostart: false, files: [("tape", tape), ("reel", reel)], scene)
 }
 
 fn holds_result(minimum: Int, kind: AudioKind = :raw) -> Bool {
@@ -54,6 +55,76 @@ test "it condenses a session, and reports the counts" with scenarios {
     kind = each(AudioKind.all)
     expect run_command(command(3, kind)) == CommandResult { stdout }
     expect holds_result(3, kind)
+
+    expect run_command("{command(3)} --wav") == CommandResult { stdout }
+    expect holds_result(3, :wav)
+  })
+}
+
+test "a WAV gives what its bare samples do, and keeps only its own fmt chunk" (
+  runs: model.Runs,
+  minimum: model.SmallMinimum,
+  extension: List<u8>,
+  is_extensible: Bool,
+  is_rf64: Bool,
+) with scenarios {
+  loud = model.expand(runs)
+  samples = model.recording(loud)
+  format = (if is_extensible { extensible_format(1, 16, 2, 1000) } else { stereo }) + extension
+  (before, after) = (chunk("bext", "loud!") + chunk("fmt ", format), chunk("cue ", "louder"))
+  wav = if is_rf64 {
+    rf64([ds64(0, samples.size, loud.size), before, long_data(samples), after])
+  } else {
+    riff([before, chunk("data", samples), after])
+  }
+
+  scenarios.run(main, autostart: false, files: [("tape", samples), ("reel", wav)], () => {
+    bare = run_command(command(minimum))
+    expect bare.exit_code == 0 and run_command("reel out -m {minimum}ms --block-frames 5") == bare
+    expect read_file("out/takes.txt") == model.take_list(loud, minimum)
+    expect read_file_bytes("out/condensed.wav")
+      == wav_model.condensed(format, model.condensed(loud, minimum))
+  })
+}
+
+test "a long fmt chunk is copied whole" with scenarios {
+  with_tool(() => {
+    format = stereo + List.filled_by(150_001, i => u8(i % 251))
+    write_file("long", riff([chunk("fmt ", format), chunk("data", [])]))
+    expect run_command("long out").exit_code == 0
+    expect read_file_bytes("out/condensed.wav") == wav_model.condensed(format, [])
+  })
+}
+
+test "options may repeat a WAV's format, but not disagree with it" with scenarios {
+  with_tool(() => {
+    expect run_command("reel out -m 3ms -e s16 -c 2 -r 1000 --wav").exit_code == 0
+    for (option, name, found) in [
+      ("-e f32", "--encoding", "s16"),
+      ("-c 1", "--channels", "2"),
+      ("-r 48000", "--rate", "1000"),
+    ] {
+      expect run_command("reel out {option}")
+        == refused(2, "{name} disagrees with the WAV, which says {found}")
+    }
+
+    expect holds_result(3, :wav)
+  })
+}
+
+test "a WAV that's refused leaves the folder as it was" with scenarios {
+  with_tool(() => {
+    expect run_command(command(3)).exit_code == 0
+    write_file("out/condensed.wav.partial", "left by a crash")
+    write_file("short", riff([chunk("fmt ", stereo), chunk("data", "loudloud")])[..48])
+    write_file("bytes", riff([chunk("fmt ", plain_format(1, 8, 2, 1000)), chunk("data", [])]))
+    expect run_command("short out")
+      == refused(2, "this WAV is damaged: its data chunk runs past the end of the file")
+    expect run_command("bytes out") == refused(
+      2,
+      "can't use this WAV: its encoding (8 bits, format tag 1) isn't s16, s24, s32 or f32",
+    )
+    expect holds_result(3) and holds_draft()
   })
 }
 

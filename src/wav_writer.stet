@@ -8,9 +8,13 @@
 // The workers need the audio's offset before anyone knows whether it will reach 4 GiB. So a RIFF
 // file keeps the room for a `ds64` chunk as `JUNK`, as EBU Tech 3306 advises.
 import io
+import tasks
+import ./board { Stopped }
 import ./wav_reader { FormatChunk, chunk_header_bytes, ds64_bytes, signature_bytes }
 
 const opening_bytes = signature_bytes + chunk_header_bytes + ds64_bytes
+
+const copy_bytes = 64 << 10
 
 // What RF64 has in place of a size that `ds64` gives.
 const see_ds64: u32 = 0xffff_ffff
@@ -24,19 +28,27 @@ pub fn header_bytes(format: FormatChunk) -> Size {
 }
 
 // The file has to end where its audio does.
-pub fn finish(file: io.File, format: FormatChunk, frames: Size, frame_bytes: Size) {
+pub fn finish(input: io.File, file: io.File, format: FormatChunk, frames: Size, frame_bytes: Size) {
   (audio_start, audio_bytes) = (header_bytes(format), frames * frame_bytes)
   write_pad(file, audio_start, audio_bytes)
   sizes = Sizes { file_bytes: audio_start + padded(audio_bytes), audio_bytes, frames }
 
   file.write_at(0, sizes.opening())
-  write_format(file, format)
+  write_format(input, file, format)
   file.write_at(audio_start - chunk_header_bytes, sizes.data_header())
 }
 
-fn write_format(file: io.File, format: FormatChunk) {
+fn write_format(input: io.File, file: io.File, format: FormatChunk) {
   file.write_at(opening_bytes, chunk_header("fmt ", u32(format.size())) + format.head)
-  write_pad(file, opening_bytes + chunk_header_bytes, format.size())
+  start = opening_bytes + chunk_header_bytes
+  for done in 0..format.rest.size by copy_bytes {
+    size = min(copy_bytes, format.rest.size - done)
+    piece = wav_reader.read_bytes(input, format.rest.start + done, size)
+    file.write_at(start + format.head.size + done, piece)
+    if not tasks.yield_now() { fail Stopped {} }
+  }
+
+  write_pad(file, start, format.size())
 }
 
 // Follows a chunk's body with a pad byte, if it needs one.

@@ -6,7 +6,7 @@ import server/scenarios {
   write_file,
 }
 import ./model { drawn }
-import ./wav_model { chunk, ds64, extensible_format, long_data, plain_format, rf64, riff }
+import ./wav_model { chunk, ds64, extensible_format, long_data, plain_format, rf64_file, riff_file }
 
 const session = drawn("....##..#...###.....#.")
 const stereo = plain_format(1, 16, 2, 1000)
@@ -18,7 +18,7 @@ fn command(minimum: Int, kind: AudioKind = :raw) -> Text {
 
 fn with_tool(scene: fn()) {
   tape = model.recording(session)
-  reel = riff([chunk("fmt ", stereo), chunk("data", tape), chunk("note", "loud!")])
+  reel = riff_file([chunk("fmt ", stereo), chunk("data", tape), chunk("note", "loud!")])
   scenarios.run(main, autostart: false, files: [("tape", tape), ("reel", reel)], scene)
 }
 
@@ -73,9 +73,9 @@ test "a WAV gives what its bare samples do, and keeps only its own fmt chunk" (
   format = (if is_extensible { extensible_format(1, 16, 2, 1000) } else { stereo }) + extension
   (before, after) = (chunk("bext", "loud!") + chunk("fmt ", format), chunk("cue ", "louder"))
   wav = if is_rf64 {
-    rf64([ds64(0, samples.size, loud.size), before, long_data(samples), after])
+    rf64_file([ds64(0, samples.size, loud.size), before, long_data(samples), after])
   } else {
-    riff([before, chunk("data", samples), after])
+    riff_file([before, chunk("data", samples), after])
   }
 
   scenarios.run(main, autostart: false, files: [("tape", samples), ("reel", wav)], () => {
@@ -90,7 +90,7 @@ test "a WAV gives what its bare samples do, and keeps only its own fmt chunk" (
 test "a long fmt chunk is copied whole" with scenarios {
   with_tool(() => {
     format = stereo + List.filled_by(150_001, i => u8(i % 251))
-    write_file("long", riff([chunk("fmt ", format), chunk("data", [])]))
+    write_file("long", riff_file([chunk("fmt ", format), chunk("data", [])]))
     expect run_command("long out").exit_code == 0
     expect read_file_bytes("out/condensed.wav") == wav_model.condensed(format, [])
   })
@@ -116,8 +116,8 @@ test "a WAV that's refused leaves the folder as it was" with scenarios {
   with_tool(() => {
     expect run_command(command(3)).exit_code == 0
     write_file("out/condensed.wav.partial", "left by a crash")
-    write_file("short", riff([chunk("fmt ", stereo), chunk("data", "loudloud")])[..48])
-    write_file("bytes", riff([chunk("fmt ", plain_format(1, 8, 2, 1000)), chunk("data", [])]))
+    write_file("short", riff_file([chunk("fmt ", stereo), chunk("data", "loudloud")])[..48])
+    write_file("bytes", riff_file([chunk("fmt ", plain_format(1, 8, 2, 1000)), chunk("data", [])]))
     expect run_command("short out")
       == refused(2, "this WAV is damaged: its data chunk runs past the end of the file")
     expect run_command("bytes out") == refused(

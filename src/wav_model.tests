@@ -22,9 +22,11 @@ pub fn chunk(name: [u8], body: [u8]) -> List<u8> {
   concat([name, number(body.size, 4), body, List.filled(body.size % 2, u8(0))])
 }
 
-pub fn riff(chunks: [List<u8>]) -> List<u8> { chunk("RIFF", concat(["WAVE", chunks.flatten()])) }
+pub fn riff_file(chunks: [List<u8>]) -> List<u8> {
+  chunk("RIFF", concat(["WAVE", chunks.flatten()]))
+}
 
-pub fn rf64(chunks: [List<u8>]) -> List<u8> {
+pub fn rf64_file(chunks: [List<u8>]) -> List<u8> {
   concat(["RF64", number(-1, 4), "WAVE", chunks.flatten()])
 }
 
@@ -39,5 +41,5 @@ pub fn long_data(audio: [u8]) -> List<u8> {
 
 // What the program should write, if that's under 4 GiB.
 pub fn condensed(format: [u8], audio: [u8]) -> List<u8> {
-  riff([chunk("JUNK", [0; 28]), chunk("fmt ", format), chunk("data", audio)])
+  riff_file([chunk("JUNK", [0; 28]), chunk("fmt ", format), chunk("data", audio)])
 }

@@ -1,15 +1,9 @@
 // Finds a WAV's format and its audio, by stepping from one chunk's header to the next.
-//
-// A file begins with RIFF or RF64, a size and WAVE. Chunks fill the rest. Each has four bytes of
-// name, four of size, a body of that size, and a pad byte if the size is odd.
 import io
 import tasks
 import ./board { Stopped }
+import ./riff { chunk_header_bytes, ds64_bytes, padded, signature_bytes }
 import ./wav_format { Format }
-
-pub const signature_bytes = 12
-pub const chunk_header_bytes = 8
-pub const ds64_bytes = 28
 
 // A stretch of the recording, in bytes.
 pub data Extent { start: Size, size: Size }
@@ -70,7 +64,7 @@ pub fn read_wav(input: io.File, file_bytes: Size) -> Wav? {
       audio = chunk.body
     }
 
-    at = chunk.body.end() + chunk.body.size % 2
+    at = chunk.body.start + padded(chunk.body.size)
 
     // There may be millions of chunks, so signals need a turn.
     if not tasks.yield_now() { fail Stopped {} }

@@ -1,5 +1,5 @@
 import system { FakeDisk }
-import ./wav_model { chunk, ds64, long_data, number, plain_format, rf64, riff }
+import ./wav_model { chunk, ds64, long_data, number, plain_format, rf64_file, riff_file }
 
 with Fs, Disk, FileInfo, FileControl = FakeDisk.new()
 
@@ -32,9 +32,9 @@ test "only the data chunk is audio, and it's found without reading it or any ski
   audio = frames.flat_map(frame => copy frame[..])
   (first, middle, last) = (decoys(others[0]), decoys(others[1]), decoys(others[2]))
   file = if is_rf64 {
-    rf64([ds64(0, audio.size, 0), first, fmt, middle, long_data(audio), last])
+    rf64_file([ds64(0, audio.size, 0), first, fmt, middle, long_data(audio), last])
   } else {
-    riff([first, fmt, middle, chunk("data", audio), last])
+    riff_file([first, fmt, middle, chunk("data", audio), last])
   }
 
   start = file.size - last.size - audio.size % 2 - audio.size
@@ -69,52 +69,56 @@ test "the size in the first 12 bytes is ignored" {
 
 test "only the last chunk may lack its pad byte" {
   (odd_audio, odd_note) = (chunk("data", "one"), chunk("note", "a"))
-  file = riff(if each(true, false) { [fmt, odd_audio] } else { [fmt, odd_audio, odd_note] })
+  file = riff_file(if each(true, false) { [fmt, odd_audio] } else { [fmt, odd_audio, odd_note] })
   expect audio_in(file[..file.size - 1]) == "one"
-  expect read_file(riff([copy odd_note[..9], fmt, odd_audio])) fails :no_chunk_at(22)
+  expect read_file(riff_file([copy odd_note[..9], fmt, odd_audio])) fails :no_chunk_at(22)
 }
 
 test "a transfer that's cut short anywhere in its audio or before it is refused" {
-  file = each(riff([fmt, two_frames]), rf64([ds64(0, 6, 2), fmt, long_data("onetwo")]))
+  file = each(riff_file([fmt, two_frames]), rf64_file([ds64(0, 6, 2), fmt, long_data("onetwo")]))
   for size in 12..file.size { expect read_file(file[..size]) fails Damage }
   expect read_file(file[..file.size - 3]) fails Damage.cut_short("data")
 }
 
 test "whatever follows the stated audio has to be chunks" {
   for extra in 1..=16 {
-    expect read_file(riff([fmt, chunk("data", []), List.filled(extra, u8(0))])) fails :no_chunk_at(
-      44
-    )
+    expect read_file(riff_file([
+      fmt,
+      chunk("data", []),
+      List.filled(extra, u8(0)),
+    ])) fails :no_chunk_at(44)
   }
 
-  expect read_file(riff([fmt, two_frames, copy "loudloud".bytes])) fails Damage.cut_short("loud")
+  expect read_file(riff_file([fmt, two_frames, copy "loudloud".bytes])) fails Damage.cut_short(
+    "loud"
+  )
 }
 
 test "a name is four printable ASCII characters" {
   var name = copy "note".bytes
   name[each(0..4)] = each(0, 0x1f, 0x7f, 0x80, 0xff)
-  expect read_file(riff([fmt, two_frames, chunk(name, [])])) fails :no_chunk_at(50)
+  expect read_file(riff_file([fmt, two_frames, chunk(name, [])])) fails :no_chunk_at(50)
 }
 
 test "there's one fmt, and later one data of whole frames" {
-  expect read_file(riff([fmt])) fails Damage.missing("data")
-  expect read_file(riff([two_frames, fmt])) fails Damage.data_too_early("fmt")
-  expect read_file(riff([fmt, fmt, two_frames])) fails Damage.repeated("fmt")
-  expect read_file(riff([fmt, two_frames, fmt])) fails Damage.repeated("fmt")
-  expect read_file(riff([fmt, chunk("data", []), two_frames])) fails Damage.repeated("data")
-  expect read_file(riff([fmt, chunk("data", "four")])) fails :partial_frame(4, 3)
+  expect read_file(riff_file([fmt])) fails Damage.missing("data")
+  expect read_file(riff_file([two_frames, fmt])) fails Damage.data_too_early("fmt")
+  expect read_file(riff_file([fmt, fmt, two_frames])) fails Damage.repeated("fmt")
+  expect read_file(riff_file([fmt, two_frames, fmt])) fails Damage.repeated("fmt")
+  expect read_file(riff_file([fmt, chunk("data", []), two_frames])) fails Damage.repeated("data")
+  expect read_file(riff_file([fmt, chunk("data", "four")])) fails :partial_frame(4, 3)
 }
 
 test "RF64 takes its audio's size from one ds64, and RIFF never does" {
   (sizes, audio) = (ds64(0, 6, 2), long_data("onetwo"))
-  expect audio_in(rf64([fmt, sizes, concat(["data", number(each(0, 3, 6), 4), "onetwo"])]))
+  expect audio_in(rf64_file([fmt, sizes, concat(["data", number(each(0, 3, 6), 4), "onetwo"])]))
     == "onetwo"
-  expect audio_in(riff([ds64(0, 3, 1), fmt, two_frames])) == "onetwo"
-  expect read_file(riff([sizes, fmt, audio])) fails Damage.cut_short("data")
-  expect read_file(rf64([fmt, two_frames, sizes])) fails Damage.data_too_early("ds64")
-  expect read_file(rf64([sizes, sizes, fmt, audio])) fails Damage.repeated("ds64")
-  expect read_file(rf64([chunk("ds64", sizes[8..35]), fmt, audio])) fails :short_ds64
-  expect read_file(rf64([
+  expect audio_in(riff_file([ds64(0, 3, 1), fmt, two_frames])) == "onetwo"
+  expect read_file(riff_file([sizes, fmt, audio])) fails Damage.cut_short("data")
+  expect read_file(rf64_file([fmt, two_frames, sizes])) fails Damage.data_too_early("ds64")
+  expect read_file(rf64_file([sizes, sizes, fmt, audio])) fails Damage.repeated("ds64")
+  expect read_file(rf64_file([chunk("ds64", sizes[8..35]), fmt, audio])) fails :short_ds64
+  expect read_file(rf64_file([
     ds64(0, each(9, (1 << 32) + 6, -1), 2),
     fmt,
     audio,
@@ -122,6 +126,6 @@ test "RF64 takes its audio's size from one ds64, and RIFF never does" {
 }
 
 test "a file that ends before its size says has changed" {
-  Fs.files["tape"] = riff([fmt, two_frames])
+  Fs.files["tape"] = riff_file([fmt, two_frames])
   expect read_wav(io.open("tape"), 100) fails io.Error { reason: :changed, .. }
 }

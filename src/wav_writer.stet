@@ -10,7 +10,8 @@
 import io
 import tasks
 import ./board { Stopped }
-import ./wav_reader { FormatChunk, chunk_header_bytes, ds64_bytes, signature_bytes }
+import ./riff { chunk_header, chunk_header_bytes, ds64_bytes, padded, signature_bytes }
+import ./wav_reader { FormatChunk }
 
 const opening_bytes = signature_bytes + chunk_header_bytes + ds64_bytes
 
@@ -85,7 +86,3 @@ fn Sizes.opening(self) -> List<u8> {
 fn Sizes.data_header(self) -> List<u8> {
   chunk_header("data", if @is_rf64() { see_ds64 } else { u32(@audio_bytes) })
 }
-
-fn chunk_header(name: [u8; 4], size: u32) -> List<u8> { concat([name, size.le_bytes()]) }
-
-fn padded(size: Size) -> Size { size + size % 2 }

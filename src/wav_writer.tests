@@ -1,4 +1,4 @@
-import ./wav_model { chunk, ds64, long_data, number, rf64 }
+import ./wav_model { chunk, ds64, long_data, number, rf64_file }
 
 test "a file one step under 4 GiB is RIFF" {
   sizes = Sizes { file_bytes: (1 << 32) - 2, audio_bytes: (1 << 32) - 200, frames: 5 }
@@ -10,6 +10,6 @@ test "a file one step under 4 GiB is RIFF" {
 test "a file of 4 GiB or more is RF64, even if its audio is smaller" {
   file_bytes = each(1 << 32, 1 << 40)
   sizes = Sizes { file_bytes, audio_bytes: file_bytes - 200, frames: file_bytes / 2 - 100 }
-  expect sizes.opening() == rf64([ds64(file_bytes - 8, sizes.audio_bytes, sizes.frames)])
+  expect sizes.opening() == rf64_file([ds64(file_bytes - 8, sizes.audio_bytes, sizes.frames)])
   expect sizes.data_header() == long_data([])
 }

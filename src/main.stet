@@ -5,6 +5,7 @@ import io
 import sockets
 import ./block { Rule }
 import ./board { Stopped }
+import ./markers { TakeList }
 import ./output_folder { AudioKind, WouldReplaceInput }
 import ./pass { BlockFrames, Job, Threads }
 import ./pcm { Channels, Decibels, Encoding }
@@ -146,7 +147,8 @@ fn condense(options: Options) -> Text {
   output_folder.save(options.folder.path(), kind, stat, outputs => {
     totals = pass.run(job, input, outputs)
     if source.format_chunk is some(chunk) {
-      wav_writer.finish(input, outputs.audio, chunk, totals.kept, job.rule.frame_bytes)
+      list = TakeList { file: outputs.takes, layout: job.layout(), takes: totals.takes() }
+      wav_writer.finish(input, outputs.audio, chunk, totals.kept, job.rule.frame_bytes, list)
     }
 
     if input.stat() != stat { fail input.error(:changed) }
@@ -165,7 +167,7 @@ fn report(totals: Totals, rate: Rate) -> Text {
     text.add("{label}: {frames.with_noun("frame", "frames")} ({timecode.format(frames, rate)})\n")
   }
 
-  text + "takes: {totals.last_take.map(last => last.index + 1) else 0}\n"
+  text + "takes: {totals.takes()}\n"
 }
 
 fn run(options: Options) -> u8 {

@@ -27,7 +27,7 @@ fn holds_result(minimum: Int, kind: AudioKind = :raw) -> Bool {
   files = (read_file_bytes("out/condensed.raw"), read_file_bytes("out/condensed.wav"))
   is_right = match kind {
     :raw => files == (audio, none)
-    :wav => files == (none, wav_model.condensed(stereo, audio))
+    :wav => files == (none, wav_model.condensed(stereo, audio, model.takes(session, minimum)))
   }
 
   is_right and read_file("out/takes.txt") == model.take_list(session, minimum)
@@ -83,7 +83,7 @@ test "a WAV gives what its bare samples do, and keeps only its own fmt chunk" (
     expect bare.exit_code == 0 and run_command("reel out -m {minimum}ms --block-frames 5") == bare
     expect read_file("out/takes.txt") == model.take_list(loud, minimum)
     expect read_file_bytes("out/condensed.wav")
-      == wav_model.condensed(format, model.condensed(loud, minimum))
+      == wav_model.condensed(format, model.condensed(loud, minimum), model.takes(loud, minimum))
   })
 }
 
@@ -92,7 +92,7 @@ test "a long fmt chunk is copied whole" with scenarios {
     format = stereo + List.filled_by(150_001, i => u8(i % 251))
     write_file("long", riff_file([chunk("fmt ", format), chunk("data", [])]))
     expect run_command("long out").exit_code == 0
-    expect read_file_bytes("out/condensed.wav") == wav_model.condensed(format, [])
+    expect read_file_bytes("out/condensed.wav") == wav_model.condensed(format, [], [])
   })
 }
 
@@ -150,7 +150,7 @@ test "an empty recording has no takes" with scenarios {
     expect read_file("out/takes.txt") == model.take_list([], 1)
 
     expect run_command("empty out -r 1000 --wav").exit_code == 0
-    expect read_file_bytes("out/condensed.wav") == wav_model.condensed(stereo, [])
+    expect read_file_bytes("out/condensed.wav") == wav_model.condensed(stereo, [], [])
   })
 }
 
@@ -160,7 +160,7 @@ test "audio of an odd size is padded with a zero, and not with the silence that 
     write_file("odd", concat(["one", [7, 0, 0], [7, 0, 0]]))
     expect run_command("odd out -e s24 -c 1 -r 1000 -m 2ms --block-frames 1 --wav").exit_code == 0
     expect read_file_bytes("out/condensed.wav")
-      == wav_model.condensed(plain_format(1, 24, 1, 1000), "one")
+      == wav_model.condensed(plain_format(1, 24, 1, 1000), "one", [(0, 0, 1)])
   })
 }
 

@@ -28,6 +28,8 @@ pub data Job {
   sync_bytes: BatchBytes,
 }
 
+pub fn Job.layout(self) -> Layout { Layout(@frames, @rate) }
+
 // Two empty files, for the condensed samples and the take list.
 pub data Outputs { audio: io.File, takes: io.File }
 
@@ -54,7 +56,7 @@ pub fn run(job: Job, input: io.File, outputs: Outputs) -> Totals {
     end == job.bytes_before + job.frames * job.rule.frame_bytes + job.bytes_after
   }
 
-  pass = Pass { job, layout: Layout(job.frames, job.rate), input, outputs }
+  pass = Pass { job, layout: job.layout(), input, outputs }
   blocks = job.frames.ceil_div(job.block_frames)
   with Board = Ring(blocks, window_per_thread * job.threads), Backlog = Counter(job.sync_bytes) {
     _ = tasks.all(() => pass.run_workers(), () => write_behind.keep_syncing(outputs.audio))

@@ -7,6 +7,9 @@ const headings = ["take", "source_start", "output_start", "frames", "source_time
 
 pub type Layout { rate: Rate, cell_width: Size }
 
+// What a marker needs from a take's line.
+pub data Entry { number: Size, output_start: Size, source_time: [u8] }
+
 // Makes the columns wide enough for anything in a recording of this length.
 pub fn Layout.new(recording_frames: Size, rate: Rate) -> Layout {
   var widest = max("{recording_frames}".size, timecode.format(recording_frames, rate).size)
@@ -52,6 +55,20 @@ pub fn Layout.lines(self, takes: [Take]) -> Text {
   text
 }
 
+// Returns none if this isn't a take's line.
+pub fn Layout.parse(self, line: [u8]) -> Entry? {
+  if line.size != @offset(0) { return none }
+  Entry {
+    number: try Size.of(try @cell(line, 0).parse_digits(10)),
+    output_start: try Size.of(try @cell(line, 2).parse_digits(10)),
+    source_time: @cell(line, 4),
+  }
+}
+
+fn Layout.cell(self, line: [u8], column: Size) -> [u8] {
+  line[column * @cell_width..(column + 1) * @cell_width].trim_start()
+}
+
 fn Layout.add_cell(self, edit text: Text, cell: Str) {
   require cell.size < @cell_width
   claim text == old text + @padded(cell)
@@ -88,4 +105,12 @@ test "the largest values fit their columns" (frames: Size, rate: Rate) {
   expect layout.header().size == layout.offset(0)
   expect layout.lines([widest]).size == layout.offset(1) - layout.offset(0)
   expect layout.lines([widest]).words().count() == 6
+}
+
+test "a line reads back as it was written" (index: u32, source: u32, output: u32, rate: Rate) {
+  layout = Layout(1 << 32, rate)
+  line = layout.lines([Take { index, source_start: source, output_start: output, frames: 1 }])
+  time = timecode.format(source, rate)
+  expect layout.parse(line)
+    == Entry { number: Int(index) + 1, output_start: output, source_time: time }
 }

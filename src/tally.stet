@@ -26,6 +26,8 @@ pub data Take { index: Size, source_start: Size, output_start: Size, frames: Siz
 
 pub data Totals { kept: Size, removed: Size, last_take: Take? }
 
+pub fn Totals.takes(self) -> Size { @last_take.map(last => last.index + 1) else 0 }
+
 pub fn Summary.silence(frames: Size) -> Summary { Summary { lead: frames } }
 
 // A stretch that begins and ends with sound, and has no long silence in it.

@@ -39,7 +39,26 @@ pub fn long_data(audio: [u8]) -> List<u8> {
   concat(["data", number(-1, 4), audio, List.filled(audio.size % 2, u8(0))])
 }
 
-// What the program should write, if that's under 4 GiB.
-pub fn condensed(format: [u8], audio: [u8]) -> List<u8> {
-  riff_file([chunk("JUNK", [0; 28]), chunk("fmt ", format), chunk("data", audio)])
+pub data Marker { at: Int, label: Text }
+
+pub fn markers(all: [Marker]) -> List<u8> {
+  if all.is_empty() { return [] }
+  var points = number(all.size, 4), labels = copy "adtl".bytes
+  for i, marker in all {
+    (id, at) = (number(i + 1, 4), number(marker.at, 4))
+    points += concat([id, at, "data", [0; 8], at])
+    labels += chunk("labl", concat([id, marker.label, [0]]))
+  }
+
+  chunk("cue ", points) + chunk("LIST", labels)
+}
+
+// What the program should write, for a recording of under a second at 1,000 frames a second.
+pub fn condensed(format: [u8], audio: [u8], takes: [(Size, Size, Size)]) -> List<u8> {
+  marked = List.filled_by(takes.size, i => {
+    (source, output, _) = takes[i]
+    Marker { at: output, label: "Take {i + 1} at 0:00:00.{source.zero_pad(3)}" }
+  })
+
+  riff_file([chunk("JUNK", [0; 28]), chunk("fmt ", format), chunk("data", audio), markers(marked)])
 }

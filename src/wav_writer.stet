@@ -4,12 +4,14 @@
 //   JUNK or ds64
 //   fmt
 //   data
+//   cue and LIST, if there are any takes
 //
 // The workers need the audio's offset before anyone knows whether it will reach 4 GiB. So a RIFF
 // file keeps the room for a `ds64` chunk as `JUNK`, as EBU Tech 3306 advises.
 import io
 import tasks
 import ./board { Stopped }
+import ./markers { TakeList }
 import ./riff { chunk_header, chunk_header_bytes, ds64_bytes, padded, signature_bytes }
 import ./wav_reader { FormatChunk }
 
@@ -29,10 +31,18 @@ pub fn header_bytes(format: FormatChunk) -> Size {
 }
 
 // The file has to end where its audio does.
-pub fn finish(input: io.File, file: io.File, format: FormatChunk, frames: Size, frame_bytes: Size) {
+pub fn finish(
+  input: io.File,
+  file: io.File,
+  format: FormatChunk,
+  frames: Size,
+  frame_bytes: Size,
+  list: TakeList,
+) {
   (audio_start, audio_bytes) = (header_bytes(format), frames * frame_bytes)
   write_pad(file, audio_start, audio_bytes)
-  sizes = Sizes { file_bytes: audio_start + padded(audio_bytes), audio_bytes, frames }
+  file_bytes = markers.write(list, file, audio_start + padded(audio_bytes))
+  sizes = Sizes { file_bytes, audio_bytes, frames }
 
   file.write_at(0, sizes.opening())
   write_format(input, file, format)

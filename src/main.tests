@@ -6,7 +6,9 @@ import server/scenarios {
   write_file,
 }
 import ./model { drawn }
-import ./wav_model { chunk, ds64, extensible_format, long_data, plain_format, rf64_file, riff_file }
+import ./wav_model {
+  Marker, chunk, ds64, extensible_format, long_data, number, plain_format, rf64_file, riff_file,
+}
 
 const session = drawn("....##..#...###.....#.")
 const stereo = plain_format(1, 16, 2, 1000)
@@ -84,6 +86,81 @@ test "a WAV gives what its bare samples do, and keeps only its own fmt chunk" (
     expect read_file("out/takes.txt") == model.take_list(loud, minimum)
     expect read_file_bytes("out/condensed.wav")
       == wav_model.condensed(format, model.condensed(loud, minimum), model.takes(loud, minimum))
+  })
+}
+
+fn counts(read: Str, kept: Str, removed: Str, takes: Int) -> CommandResult {
+  CommandResult { stdout: "read: {read}\nkept: {kept}\nremoved: {removed}\ntakes: {takes}\n" }
+}
+
+fn samples_of(levels: [Int], bytes: Size) -> List<u8> {
+  levels.flat_map(level => number(level, bytes))
+}
+
+test "a reel with chunks on both sides of its audio, worked by hand" with scenarios {
+  with_tool(() => {
+    (loud, hiss) = (0x4000_0000, 0x0005_0020)
+    audio = samples_of([0, 0, 0, 0, loud, hiss, hiss, loud, hiss, hiss, hiss, loud, 0], 4)
+    format = chunk("fmt ", plain_format(1, 16, 2, 10))
+    write_file("reel.wav", riff_file([
+      chunk("JUNK", "abc"),
+      format,
+      chunk("data", audio),
+      chunk("note", "Reel 7"),
+    ]))
+
+    expect run_command("reel.wav out -m 300ms")
+      == counts("13 frames (0:00:01.300)", "6 frames (0:00:00.600)", "7 frames (0:00:00.700)", 2)
+    expect read_file_bytes("out/condensed.wav") == riff_file([
+      chunk("JUNK", [0; 28]),
+      format,
+      chunk("data", samples_of([loud, hiss, hiss, loud, loud, 0], 4)),
+      wav_model.markers([
+        Marker { at: 0, label: "Take 1 at 0:00:00.400" },
+        Marker { at: 4, label: "Take 2 at 0:00:01.100" },
+      ]),
+    ])
+  })
+}
+
+test "a 24-bit WAV with no pad byte is read under any name, and so is its result" with scenarios {
+  with_tool(() => {
+    (loud, hiss) = (0x40_0000, 0x2044)
+    audio = samples_of([loud, hiss, hiss, hiss, loud, loud, hiss, hiss, hiss], 3)
+    file = riff_file([chunk("fmt ", plain_format(1, 24, 1, 10)), chunk("data", audio)])
+    write_file("reel.bin", file[..file.size - 1])
+    expect run_command("reel.bin out -m 300ms -e s24 -r 10 -j 4 --block-frames 1")
+      == counts("9 frames (0:00:00.900)", "3 frames (0:00:00.300)", "6 frames (0:00:00.600)", 2)
+    expect run_command("out/condensed.wav again -m 300ms")
+      == counts("3 frames (0:00:00.300)", "3 frames (0:00:00.300)", "0 frames (0:00:00.000)", 1)
+    expect run_command("reel.bin out -m 300ms -c 2")
+      == refused(2, "--channels disagrees with the WAV, which says 1")
+  })
+}
+
+test "a transfer whose size was left at 0 is refused" with scenarios {
+  with_tool(() => {
+    audio = samples_of([0, 0, 0, 0, 0x4000_0000, 0x4000_0000], 4)
+    format = chunk("fmt ", plain_format(1, 16, 2, 10))
+    write_file("crashed.wav", riff_file([format, chunk("data", []), audio]))
+    expect run_command("crashed.wav out -m 300ms") == refused(
+      2,
+      "this WAV is damaged: there's no chunk at byte 44, so the size before it may be wrong",
+    )
+  })
+}
+
+test "--wav replaces a raw result with a WAV that can be read again" with scenarios {
+  with_tool(() => {
+    write_file("tape.raw", samples_of([0x4000, 0x4000, 0, 0, 0, 0, 0, 0x2000, 0, 0x2000], 2))
+    write_file("out/condensed.raw", "AAAA")
+    write_file("out/takes.txt", "an earlier list\n")
+    expect run_command("tape.raw out -m 300ms -c 1 -r 10 --wav")
+      == counts("10 frames (0:00:01.000)", "5 frames (0:00:00.500)", "5 frames (0:00:00.500)", 2)
+    expect run_command("out/condensed.wav again -m 300ms")
+      == counts("5 frames (0:00:00.500)", "5 frames (0:00:00.500)", "0 frames (0:00:00.000)", 1)
+    expect run_command("out/condensed.raw again -m 300ms")
+      == refused(1, "\"out/condensed.raw\": no such file or folder")
   })
 }
 
@@ -284,6 +361,30 @@ test "a recording that's rewritten during the run isn't mixed with the old one" 
       for name in ["condensed.raw", "takes.txt", "condensed.raw.partial", "takes.txt.partial"] {
         expect read_file_bytes("out/{name}") is none
       }
+    }
+  })
+}
+
+test "a WAV that's rewritten during the run isn't mixed with the old one" with scenarios {
+  with_tool(() => {
+    // Its chunks are where the reel's are, so it's never taken for a damaged file.
+    (format, other) = (plain_format(1, 32, 1, 1000), model.recording(drawn("#".repeat(22))))
+    rewritten = riff_file([chunk("fmt ", format), chunk("data", other), chunk("note", "loud!")])
+    operation = each(1..=100)
+    (outcome, rewrite) = sim.pause_at_file_operation(
+      operation,
+      1m,
+      () => run_command(command(3, :wav)),
+      _ => write_file("reel", rewritten),
+    )
+
+    if operation == 100 { expect rewrite is none }  // So no operation was left out.
+    saved = read_file_bytes("out/condensed.wav")
+    if outcome.exit_code == 0 {
+      expect holds_result(3, :wav) or saved == wav_model.condensed(format, other, [(0, 0, 22)])
+    } else {
+      expect outcome.exit_code == 1 and outcome.stderr.contains("changed")
+      expect saved is none and read_file_bytes("out/takes.txt") is none and not holds_draft()
     }
   })
 }

@@ -7,6 +7,8 @@ import struct
 import subprocess
 from pathlib import Path
 
+from wav_files import chunk, format_body, read_result
+
 PROGRAM = os.environ["PROGRAM"]
 rng = random.Random(1)
 
@@ -48,6 +50,20 @@ def plain_version(frames, loud, minimum):
     return b"".join(frames[at] for at in kept), takes, counts
 
 
+def check_as_wav(body, audio, options):
+    """Follows a raw run. A WAV of the same samples gives the same result, and so does --wav."""
+    takes = Path("out/takes.txt").read_bytes()
+    chunks = chunk(b"bext", b"loud!") + chunk(b"fmt ", body)
+    chunks += chunk(b"data", Path("tape").read_bytes()) + chunk(b"LIST", b"INFOloud")
+    Path("reel").write_bytes(chunk(b"RIFF", b"WAVE" + chunks))
+    for arguments in [["reel", "out"], ["tape", "out", "--wav"]]:
+        subprocess.check_output([PROGRAM, *arguments, *map(str, options)])
+        assert sorted(os.listdir("out")) == ["condensed.wav", "takes.txt"]
+        assert Path("out/takes.txt").read_bytes() == takes
+        found, (start, size), _ = read_result("out")
+        assert found == body and Path("out/condensed.wav").read_bytes()[start:][:size] == audio
+
+
 def check_random_session(encoding, channels, minimum):
     loud = []
     while len(loud) < 40_000:
@@ -60,6 +76,7 @@ def check_random_session(encoding, channels, minimum):
         options = ["-e", encoding, "-c", channels, "-r", 1000, "-m", f"{minimum}ms"]
         options += ["-j", threads, "--block-frames", block_frames]
         assert condense(*options) == expected, options
+        check_as_wav(format_body(encoding, channels, 1000), expected[0], options)
 
 
 def check_hours_of_silence():

@@ -133,6 +133,24 @@ fn condense(options: Options) -> Text {
   ]
   claim pass.run.calls.size <= 1
 
+  // A pass is given just a WAV's audio, in the WAV's format, or else the whole of a raw file.
+  claim before pass.run(job, _, _) {
+    (start, size) = (job.bytes_before, job.frames * job.rule.frame_bytes)
+    last wav_reader.read_wav(_, file_bytes) returned found
+      and start + size + job.bytes_after == file_bytes
+      and if found is some(wav) {
+        start == wav.audio.start
+          and size == wav.audio.size
+          and job.rate == wav.format.rate
+          and last Rule.new(encoding, channels, _, _) returned rule
+          and rule == job.rule
+          and encoding == wav.format.encoding
+          and channels == wav.format.channels
+      } else {
+        size == file_bytes
+      }
+  }
+
   input = io.open(options.recording.path())
   stat = input.stat()
   if stat.kind is :folder { fail input.error(:is_folder) }

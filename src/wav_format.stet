@@ -48,7 +48,21 @@ pub BadFormat is Shown {
 
 pub fn Format.frame_bytes(self) -> Size { @encoding.sample_bytes * @channels }
 
+// Says whether a chunk's body gives this format, with a frame size that fits it.
+pub spec fn describes(body: [u8], format: Format) -> Bool {
+  tag = if body.le16(0) == 0xfffe { body.le16(24) } else { body.le16(0) }
+  bytes = format.encoding.sample_bytes
+  tag == (if format.encoding is :f32 { 3 } else { 1 })
+    and body.le16(2) == format.channels
+    and body.le32(4) == format.rate
+    and body.le16(12) == bytes * format.channels
+    and body.le16(14) == 8 * bytes
+}
+
 pub fn parse(body: [u8]) -> Format {
+  claim if succeeds { describes(body, result) }
+  claim never panics
+
   if body.size < plain_bytes { fail BadFormat.too_short }
   (tag, bits) = (real_tag(body), body.load_le16(14))
   format = Format {
@@ -91,6 +105,11 @@ table tag_of(encoding: Encoding) -> u16 {
 
 // Returns a plain chunk's body, or none if a frame or a second is too large for its field.
 pub fn Format.plain_body(self) -> List<u8>? {
+  claim (result is none) == (@frame_bytes() >= 1 << 16 or @rate * @frame_bytes() >= 1 << 32)
+  claim if result is some(body) {
+    body.size == 16 and describes(body, self) and body.le32(8) == @rate * @frame_bytes()
+  }
+
   var body = List<u8>()
   body.put_le16(tag_of(@encoding))
   body.put_le16(u16(@channels))

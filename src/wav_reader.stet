@@ -46,18 +46,44 @@ pub fn FormatChunk.size(self) -> Size { @head.size + @rest.size }
 
 // Returns none if the file doesn't begin as a WAV does.
 pub fn read_wav(input: io.File, file_bytes: Size) -> Wav? {
+  // It takes the chunks in turn, from the signature to the end of the file.
+  claim before read_chunk(_, at, _, long, kind) {
+    at == next_chunk_start()
+      and last read_signature returned found
+      and found == kind
+      and (long is none or last read_long_size returned size and long == size)
+  }
+
+  claim if succeeds and result is not none {
+    last read_chunk returned final and final.body.end() <= file_bytes <= next_chunk_start()
+  }
+
+  // The audio is all of the one data chunk, and the format is that of the one fmt chunk.
+  claim if succeeds and result is some(wav) {
+    is_only_chunk("data", wav.audio)
+      and is_only_format((wav.format, wav.format_chunk))
+      and wav.audio.size % wav.format.frame_bytes() == 0
+  }
+
+  // It reads no body but those of fmt and ds64.
+  claim never uses files except [read_signature, read_chunk, read_format, read_long_size]
+  claim before read_format(_, body) { is_latest_chunk("fmt ", body) }
+  claim before read_long_size(_, body) { is_latest_chunk("ds64", body) }
+
   container = try read_signature(input, file_bytes)
   var format: (Format, FormatChunk)? = none, long_size: u64? = none, audio: Extent? = none
   var at: Size = signature_bytes
   while at < file_bytes {
+    invariant if audio is some(body) { is_only_chunk("data", body) } else { has_no_chunk("data") }
+    invariant if format is some(parsed) { is_only_format(parsed) } else { has_no_chunk("fmt ") }
+
     chunk = read_chunk(input, at, file_bytes, long_size, container)
     if chunk.name == "fmt " {
       if format is not none { fail Damage.repeated("fmt") }
       format = read_format(input, chunk.body)
     } else if chunk.name == "ds64" and container is :rf64 {
       if long_size is not none { fail Damage.repeated("ds64") }
-      if chunk.body.size < ds64_bytes { fail Damage.short_ds64 }
-      long_size = read_bytes(input, chunk.body.start + 8, 8).load_le64(0)
+      long_size = read_long_size(input, chunk.body)
     } else if chunk.name == "data" {
       if audio is not none { fail Damage.repeated("data") }
       if format is none { fail Damage.data_too_early("fmt") }
@@ -79,7 +105,40 @@ pub fn read_wav(input: io.File, file_bytes: Size) -> Wav? {
   Wav { format: found, format_chunk, audio: samples }
 }
 
+spec fn next_chunk_start() -> Int {
+  if last read_chunk returned latest {
+    latest.body.start + latest.body.size + latest.body.size % 2
+  } else {
+    12
+  }
+}
+
+spec fn is_latest_chunk(name: Str, body: Extent) -> Bool {
+  last read_chunk returned chunk and chunk.name == name and chunk.body == body
+}
+
+spec fn is_only_chunk(name: Str, body: Extent) -> Bool {
+  (any read_chunk returned chunk { chunk.name == name })
+    and every read_chunk returned chunk { chunk.name != name or chunk.body == body }
+}
+
+spec fn has_no_chunk(name: Str) -> Bool {
+  every read_chunk returned chunk { chunk.name != name }
+}
+
+spec fn is_only_format(format: (Format, FormatChunk)) -> Bool {
+  last read_format(_, body) returned found and found == format and is_only_chunk("fmt ", body)
+}
+
 fn read_signature(input: io.File, file_bytes: Size) -> Container? {
+  claim never uses files except [read_bytes]
+  claim before read_bytes(_, at, size) { at == 0 and size == 12 }
+  claim if succeeds and file_bytes >= 12 {
+    last read_bytes returned first
+      and (result is some(:riff)) == (first[..4] == "RIFF" and first[8..] == "WAVE")
+      and (result is some(:rf64)) == (first[..4] == "RF64" and first[8..] == "WAVE")
+  }
+
   if file_bytes < signature_bytes { return none }
   signature = read_bytes(input, 0, signature_bytes)
   if signature[8..] != "WAVE" { return none }
@@ -94,6 +153,20 @@ fn read_chunk(
   long_size: u64?,
   container: Container,
 ) -> Chunk {
+  claim never uses files except [read_bytes]
+  claim before read_bytes(_, from, size) { from == at and size == 8 }
+  claim if succeeds {
+    last read_bytes returned header
+      and result.name.bytes == header[..4]
+      and (every byte in header[..4] { 0x20 <= byte <= 0x7e })
+      and result.body.start == at + 8
+      and if result.name == "data" and container is :rf64 {
+        long_size == result.body.size
+      } else {
+        header.le32(4) == result.body.size
+      }
+  }
+
   if file_bytes - at < chunk_header_bytes { fail Damage.no_chunk_at(at) }
   header = read_bytes(input, at, chunk_header_bytes)
   if not header[..4].all(byte => byte is ' '..='~') { fail Damage.no_chunk_at(at) }
@@ -109,7 +182,30 @@ fn read_chunk(
   Chunk { name, body: Extent { start, size: Size(size) } }
 }
 
+fn read_long_size(input: io.File, ds64: Extent) -> u64 {
+  claim never uses files except [read_bytes]
+  claim before read_bytes(_, at, size) {
+    at == ds64.start + 8 and at + size <= ds64.start + ds64.size
+  }
+
+  claim if succeeds { last read_bytes returned field and field.le64(0) == result }
+
+  if ds64.size < ds64_bytes { fail Damage.short_ds64 }
+  read_bytes(input, ds64.start + 8, 8).load_le64(0)
+}
+
 fn read_format(input: io.File, body: Extent) -> (Format, FormatChunk) {
+  claim never uses files except [read_bytes]
+  claim before read_bytes(_, at, size) { at == body.start and size <= body.size }
+  claim if succeeds {
+    (format, chunk) = result
+    last read_bytes returned head
+      and chunk.head == head
+      and wav_format.describes(head, format)
+      and chunk.rest.start == body.start + head.size
+      and chunk.size() == body.size
+  }
+
   head = read_bytes(input, body.start, min(body.size, wav_format.extensible_bytes))
   rest = Extent { start: body.start + head.size, size: body.size - head.size }
   (wav_format.parse(head), FormatChunk { head, rest })
@@ -117,5 +213,11 @@ fn read_format(input: io.File, body: Extent) -> (Format, FormatChunk) {
 
 // Reads bytes that the file's size says are there.
 pub fn read_bytes(input: io.File, at: Size, size: Size) -> List<u8> {
+  claim never uses files except [io.File.read_exact]
+  claim before io.File.read_exact(_, from, count) { from == at and count == size }
+  claim if succeeds {
+    last io.File.read_exact returned some(bytes) and result == bytes and result.size == size
+  }
+
   input.read_exact(at, size) else fail input.error(:changed)
 }

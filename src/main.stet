@@ -151,6 +151,14 @@ fn condense(options: Options) -> Text {
       }
   }
 
+  // A WAV is finished around the audio that the pass wrote.
+  claim before wav_writer.finish(_, _, chunk, frames, frame_bytes, _) {
+    last pass.run(job, _, _) returned totals
+      and job.header_bytes == wav_writer.header_bytes(chunk)
+      and frames == totals.kept
+      and frame_bytes == job.rule.frame_bytes
+  }
+
   input = io.open(options.recording.path())
   stat = input.stat()
   if stat.kind is :folder { fail input.error(:is_folder) }

@@ -18,11 +18,26 @@ pub data TakeList { file: read io.File, layout: Layout, takes: Size }
 
 // Writes both chunks from `start`, or neither if there are no takes. Returns where they end.
 pub fn write(list: TakeList, audio: io.File, start: Size) -> Size {
+  claim never uses files except [io.File.write_at, io.File.read_exact]
+  claim before io.File.read_exact(file, _, _) { file.name == list.file.name }
+
+  // What it returns is where the file ends.
+  claim if succeeds { result >= start }
+  claim if succeeds {
+    (every io.File.write_at(_, at, bytes) returned _ { at + bytes.size <= result })
+      and (result == start
+        or any io.File.write_at(_, at, bytes) returned _ { at + bytes.size == result })
+  }
+
   count = list.count_marked()
   if count == 0 { return start }
   labels_start = start + items_offset + count * point_bytes
   var end = labels_start + items_offset
   for first in 0..count by batch_takes {
+    invariant every io.File.write_at(_, at, bytes) returned _ { at + bytes.size <= end }
+    invariant end == labels_start + items_offset
+      or any io.File.write_at(_, at, bytes) returned _ { at + bytes.size == end }
+
     (points, labels) = list.encode(first, min(first + batch_takes, count))
     audio.write_at(start + items_offset + first * point_bytes, points)
     audio.write_at(end, labels)
@@ -53,10 +68,13 @@ fn TakeList.count_marked(self) -> Size {
 
 // Returns the cue points and the labels of the takes from index `first` up to `end`.
 fn TakeList.encode(self, first: Size, end: Size) -> (List<u8>, List<u8>) {
-  lines = @read_lines(first, end)
+  require first <= end
+  claim if succeeds { result.0.size == (end - first) * point_bytes }
+
+  (lines, width) = (@read_lines(first, end), @layout.offset(0))
   var points = List<u8>(), labels = List<u8>()
-  for line in lines.chunks(lines.size / (end - first)) {
-    entry = @parse(line)
+  for i in 0..end - first {
+    entry = @parse(lines[i * width..(i + 1) * width])
     add_point(edit points, entry)
     add_label(edit labels, entry)
   }

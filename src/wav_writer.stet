@@ -39,6 +39,31 @@ pub fn finish(
   frame_bytes: Size,
   list: TakeList,
 ) {
+  spec start = header_bytes(format)
+  spec end = start + frames * frame_bytes
+
+  // It never writes over the audio, and it reads only the take list and the rest of the fmt chunk.
+  claim never uses files except [io.File.write_at, wav_reader.read_bytes, markers.write]
+  claim before io.File.write_at(target, at, bytes) {
+    target.name == file.name and (at + bytes.size <= start or at >= end)
+  }
+
+  claim before wav_reader.read_bytes(_, at, size) {
+    format.rest.start <= at and at + size <= format.rest.start + format.rest.size
+  }
+
+  // The markers follow the padded audio, and the header has the sizes of the audio and the whole.
+  claim before markers.write(_, _, at) { at == end + (end - start) % 2 }
+  claim if succeeds {
+    last markers.write returned total
+      and (any io.File.write_at(_, at, bytes) returned _ {
+        at == 0 and opens_wav(bytes, total, end - start, frames)
+      })
+      and last io.File.write_at(_, offset, header) returned _
+      and offset + header.size == start
+      and opens_data(header, total, end - start)
+  }
+
   (audio_start, audio_bytes) = (header_bytes(format), frames * frame_bytes)
   write_pad(file, audio_start, audio_bytes)
   file_bytes = markers.write(list, file, audio_start + padded(audio_bytes))
@@ -47,6 +72,30 @@ pub fn finish(
   file.write_at(0, sizes.opening())
   write_format(input, file, format)
   file.write_at(audio_start - chunk_header_bytes, sizes.data_header())
+}
+
+spec fn opens_wav(bytes: [u8], file_bytes: Int, audio_bytes: Int, frames: Int) -> Bool {
+  bytes.size == 48
+    and appears_at(bytes, "WAVE", 8)
+    and bytes.le32(16) == 28
+    and if file_bytes < 4_294_967_296 {
+      appears_at(bytes, "RIFF", 0)
+        and bytes.le32(4) == file_bytes - 8
+        and appears_at(bytes, "JUNK", 12)
+    } else {
+      appears_at(bytes, "RF64", 0)
+        and bytes.le32(4) == 0xffff_ffff
+        and appears_at(bytes, "ds64", 12)
+        and bytes.le64(20) == file_bytes - 8
+        and bytes.le64(28) == audio_bytes
+        and bytes.le64(36) == frames
+    }
+}
+
+spec fn opens_data(bytes: [u8], file_bytes: Int, audio_bytes: Int) -> Bool {
+  bytes.size == 8
+    and appears_at(bytes, "data", 0)
+    and bytes.le32(4) == if file_bytes < 4_294_967_296 { audio_bytes } else { 0xffff_ffff }
 }
 
 fn write_format(input: io.File, file: io.File, format: FormatChunk) {
@@ -71,6 +120,8 @@ fn Sizes.is_rf64(self) -> Bool { @file_bytes >= 1 << 32 }
 
 // Returns all that comes before the `fmt ` chunk.
 fn Sizes.opening(self) -> List<u8> {
+  claim opens_wav(result, @file_bytes, @audio_bytes, @frames)
+
   riff_bytes = @file_bytes - chunk_header_bytes
   var bytes = if @is_rf64() {
     chunk_header("RF64", see_ds64)

@@ -93,7 +93,6 @@ fn wav_source(options: Options, wav: Wav) -> Source {
 
 fn raw_source(options: Options, bytes: Size) -> Source {
   format = options.format_or(default_raw_format)
-  if bytes % format.frame_bytes() != 0 { fail Refusal.partial_frame(bytes, format.frame_bytes()) }
   format_chunk: FormatChunk? = if options.wav {
     FormatChunk { head: format.plain_body() else fail Refusal.too_large_for_wav }
   } else {
@@ -107,8 +106,10 @@ fn plan(options: Options, source: Source, file_bytes: Size) -> Job {
   Format { encoding, channels, rate } = source.format
   minimum = timecode.frames_lasting(options.min_silence, rate) else fail Refusal.minimum_too_long
   rule = Rule(encoding, channels, options.threshold, minimum)
+  bytes = source.audio.size
+  if bytes % rule.frame_bytes != 0 { fail Refusal.partial_frame(bytes, rule.frame_bytes) }
   Job {
-    frames: source.audio.size / rule.frame_bytes,
+    frames: bytes / rule.frame_bytes,
     bytes_before: source.audio.start,
     bytes_after: file_bytes - source.audio.end(),
     header_bytes: source.format_chunk.map(chunk => wav_writer.header_bytes(chunk)) else 0,

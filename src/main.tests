@@ -262,7 +262,7 @@ test "an option that's out of range is refused" with scenarios {
       expect run_command("tape out {option}").exit_code == 2
     }
 
-    expect run_command("tape out -m 1000000h -r 4000000000")
+    expect run_command("tape out -m 1000000h -r 4000000000 -e {each("s16", "s24")}")
       == refused(2, "--min-silence is too long to count in frames")
   })
 }

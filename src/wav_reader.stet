@@ -46,6 +46,8 @@ pub fn FormatChunk.size(self) -> Size { @head.size + @rest.size }
 
 // Returns none if the file doesn't begin as a WAV does.
 pub fn read_wav(input: io.File, file_bytes: Size) -> Wav? {
+  claim if succeeds { (result is none) == (last read_signature returned none) }
+
   // It takes the chunks in turn, from the signature to the end of the file.
   claim before read_chunk(_, at, _, long, kind) {
     at == next_chunk_start()

@@ -75,6 +75,10 @@ fn TakeList.encode(self, first: Size, end: Size) -> (List<u8>, List<u8>) {
   var points = List<u8>(), labels = List<u8>()
   for i in 0..end - first {
     entry = @parse(lines[i * width..(i + 1) * width])
+    if entry.number != first + i + 1 or entry.output_start > last_marked_frame {
+      fail @file.error(:changed)
+    }
+
     add_point(edit points, entry)
     add_label(edit labels, entry)
   }

@@ -72,3 +72,11 @@ test "a take list that has been tampered with fails the run" {
   io.save("takes", "x".repeat(1000))
   expect markers_after_audio(2) fails io.Error { reason: :changed, .. }
 }
+
+test "so does one that's out of order" {
+  save_list([1 << 32, 0, 1])
+  expect markers_after_audio(3) fails io.Error { reason: :changed, .. }
+  save_list([0, 5])
+  io.save("takes", io.read_text("takes").replace(" 2 ", " 1 "))
+  expect markers_after_audio(2) fails io.Error { reason: :changed, .. }
+}

@@ -1,9 +1,7 @@
 # Notes
 
 ## Open questions about the spec
-- **What if an RF64 file gives two sizes for its audio?** The one in `ds64` is used, and the `data` chunk's own is ignored. The chunks still have to fill the file exactly. The alternative is to refuse unless the second is 0xFFFFFFFF or the same.
-- **Can a chunk other than `data` be over 4 GiB?** No. RF64 has a table for such sizes, which isn't read, so a file that needs it is refused as damaged.
-- **Is a wrong bytes-per-second figure in `fmt ` damage?** No. Nothing here uses it, and it's copied with the rest of the chunk.
+- **What should a try (`--list-only`) do in a folder that holds condensed audio?** The ticket has it replace takes.txt and leave the audio alone, which would break rule 9. So if it would change the list there, it's refused, and both files stay. The alternatives are to give a try's list another name, or to loosen rule 9.
 
 ## Rules that must always hold
 1. I get the same bytes, in both files, whatever the number of threads, the block size or the timing.
@@ -15,6 +13,8 @@
 7. A WAV gives me exactly the takes, counts and samples that its bare samples would. Nothing else in it is taken for audio, and none of its audio is overlooked.
 8. In every WAV that I get, each size is true and the markers agree with the take list.
 9. A take list never stands beside audio that it doesn't describe.
+10. A try gives me exactly the take list and the counts that the full run will.
+11. A try never writes any audio, and never costs me a condensed file.
 
 ## Other rules
 **Cutting**
@@ -28,8 +28,9 @@
 - A raw recording that ends in a partial frame is refused, since its format was probably named wrongly.
 - A WAV's `fmt ` chunk, plain or extensible, gives its format. It's refused if its samples aren't integers of 16, 24 or 32 bits or 32-bit floats, or if `-e`, `-c` or `-r` disagrees with it.
 - An extensible format's samples are read at their stored width, so 24 valid bits in 32 are `s32`. It's refused if it has more valid bits than that.
+- The bytes-per-second figure in `fmt ` isn't checked, and is copied as it is.
 - A WAV is refused unless its chunks fill it exactly, each is named by four printable ASCII characters, there's one `fmt ` and later one `data`, the stated frame size fits the format, and the audio is whole frames. The last chunk may lack its pad byte, and the size in the first 12 bytes is ignored.
-- An RF64 file also needs one whole `ds64`, anywhere before `data`.
+- An RF64 file also needs one whole `ds64`, anywhere before `data`. Its size for the audio wins over the `data` chunk's own. Its table of other sizes isn't read, so a file that needs that is refused.
 - A refusal exits with 2, says what's wrong, and leaves the folder as it was.
 - A run fails if the recording's size or modification time changes during it, or if the file holds more or less than its size says.
 
@@ -41,8 +42,13 @@
 **Saving**
 - The folder is created if it's missing, and an earlier result in it is replaced, whichever name its audio had, but not until both new files are safely on the disk. Runs into one folder take turns.
 - A recording that's one of the results or unfinished files, of either kind, is refused. A run fails with 1, and changes nothing, if either audio name is a symbolic link or a folder.
-- takes.txt marks a finished result. A crash or a failing disk while the files are being replaced can leave no take list, old or new. The earlier result isn't put back.
+- takes.txt marks a finished result, or a finished try if there's no audio beside it. A crash or a failing disk while the files are being replaced can leave no take list, old or new. The earlier result isn't put back.
 - Once a run has begun to replace the earlier result, a signal doesn't stop that. If it's signaled from then on, or can't print its counts, it keeps the whole result, and ends by the signal or with 3. That isn't a failure for rule 6.
 - Unfinished files end in `.partial`. A failure, or INT, TERM or HUP, removes them. After any other signal, or if the system has no memory or file descriptors left for the workers, the next run does, whichever kind of audio it writes.
 - While it runs, the audio file may be longer than its final size by up to the minimum.
 - Reads and writes have no time limit, so a disk that stops answering holds up the run. After INT, TERM or HUP it has 30 seconds to stop, and then ends as if it had been killed.
+
+**Trying with `--list-only`**
+- A try checks the options, the recording and the folder as a full run does, and saves its list in the same way. It fails with 1 if either audio name is anything but a regular file.
+- Beside condensed.raw or condensed.wav, a try succeeds only if takes.txt already is its list, byte for byte, and it leaves that file alone. Otherwise it's refused with 2, even if the audio has no list.
+- That refusal comes once the recording has been read. It prints no counts, and leftover unfinished files have been cleared away by then.

@@ -173,9 +173,9 @@ fn condense(options: Options) -> Text {
   kind: AudioKind = if source.format_chunk is none { :raw } else { :wav }
   output_folder.save(options.folder.path(), kind, stat, outputs => {
     totals = pass.run(job, input, outputs)
-    if source.format_chunk is some(chunk) {
+    if outputs.audio is some(audio) and source.format_chunk is some(chunk) {
       list = TakeList { file: outputs.takes, layout: job.layout(), takes: totals.takes() }
-      wav_writer.finish(input, outputs.audio, chunk, totals.kept, job.rule.frame_bytes, list)
+      wav_writer.finish(input, audio, chunk, totals.kept, job.rule.frame_bytes, list)
     }
 
     if input.stat() != stat { fail input.error(:changed) }

@@ -88,7 +88,7 @@ fn fill_and_publish<T: Owned, E>(
 
   filled = fill(drafts)
   Outputs { audio, takes } = take drafts
-  sync_and_close(audio)
+  if take audio is some(file) { sync_and_close(file) }
   sync_and_close(takes)
   folder.sync()  // Syncing a file doesn't save its name.
 

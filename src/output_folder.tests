@@ -7,7 +7,7 @@ with Fs, Disk, FileInfo, FileControl = FakeDisk.new()
 fn save_run(label: Str, kind: AudioKind, then: fn()) {
   if not io.exists("tape") { io.save("tape", [1, 2]) }
   save("out", kind, io.open("tape").stat(), outputs => {
-    outputs.audio.write_at(0, "{label} audio")
+    if outputs.audio is some(audio) { audio.write_at(0, "{label} audio") }
     outputs.takes.write_at(0, "{label} takes")
     then()
   })

@@ -30,8 +30,8 @@ pub data Job {
 
 pub fn Job.layout(self) -> Layout { Layout(@frames, @rate) }
 
-// Two empty files, for the condensed samples and the take list.
-pub data Outputs { audio: io.File, takes: io.File }
+// Empty files for the take list and, if they're wanted, the condensed samples.
+pub data Outputs { audio: io.File?, takes: io.File }
 
 type Pass { job: Job, layout: Layout, input: read io.File, outputs: read Outputs }
 
@@ -59,7 +59,13 @@ pub fn run(job: Job, input: io.File, outputs: Outputs) -> Totals {
   pass = Pass { job, layout: job.layout(), input, outputs }
   blocks = job.frames.ceil_div(job.block_frames)
   with Board = Ring(blocks, window_per_thread * job.threads), Backlog = Counter(job.sync_bytes) {
-    _ = tasks.all(() => pass.run_workers(), () => write_behind.keep_syncing(outputs.audio))
+    _ = tasks.all(
+      () => pass.run_workers(),
+      () => {
+        if outputs.audio is some(audio) { write_behind.keep_syncing(audio) }
+      },
+    )
+
     check_ends_at(input, job.bytes_before + job.frames * job.rule.frame_bytes + job.bytes_after)
     totals = board.final_tally().finish(job.rule.minimum)
     if totals.kept + totals.removed != job.frames { panic("every frame is kept or removed") }
@@ -154,7 +160,7 @@ fn check_ends_at(input: io.File, end: Size) {
 fn Pass.condense_block(self, index: Size, edit samples: [u8]) {
   // It writes nothing until it has looked back, so the claims below cover all that it writes.
   claim never uses files except [Pass.write_audio, Pass.write_takes]
-  claim before Pass.write_audio(_, _, _) { board.look_back returned _ }
+  claim before Pass.write_audio(_, _, _, _) { board.look_back returned _ }
   claim before Pass.write_takes(_, _) { board.look_back returned _ }
 
   // The summary that it publishes is true of the block.
@@ -167,7 +173,8 @@ fn Pass.condense_block(self, index: Size, edit samples: [u8]) {
   }
 
   // It writes its uncut frames at their place, once the blocks that could erase them are written.
-  claim before Pass.write_audio(_, at, bytes) {
+  claim before Pass.write_audio(_, file, _, _) { file.name == @outputs.audio?.name }
+  claim before Pass.write_audio(_, _, at, bytes) {
     every blocks: Blocks {
       if @is_working_on(blocks, index, old samples) {
         at == blocks.position(index, blocks.start(index))
@@ -187,7 +194,7 @@ fn Pass.condense_block(self, index: Size, edit samples: [u8]) {
 
   // It leaves out neither write.
   claim if succeeds { Pass.write_takes returned _ }
-  claim if succeeds {
+  claim if succeeds and @outputs.audio is not none {
     Pass.write_audio returned _ or every blocks: Blocks {
       not @is_working_on(blocks, index, old samples)
         or @audio_of(blocks, index, old samples).is_empty()
@@ -211,10 +218,11 @@ fn Pass.condense_block(self, index: Size, edit samples: [u8]) {
   placement = scan.place(before, rule.minimum)
   @write_takes(placement.ended_takes)
 
+  audio = @outputs.audio else return
   size = rule.pack(edit samples, placement.spans)
   if size == 0 { return }
   @wait_for_cut_silences(before.after(summary, rule.minimum))
-  @write_audio(placement.at, samples[..size])
+  @write_audio(audio, placement.at, samples[..size])
 }
 
 // Says whether these samples are a block of this tape, and the look-back's answer was true of it.
@@ -243,15 +251,15 @@ fn Pass.wait_for_cut_silences(self, through_block: Tally) {
   board.wait_for_writes_before(latest.source_start / @job.block_frames)
 }
 
-fn Pass.write_audio(self, frame: Size, samples: [u8]) {
+fn Pass.write_audio(self, audio: io.File, frame: Size, samples: [u8]) {
   claim if succeeds {
-    was_written(@outputs.audio, @job.header_bytes + frame * @job.rule.frame_bytes, samples)
+    was_written(audio, @job.header_bytes + frame * @job.rule.frame_bytes, samples)
   }
 
   claim io.File.write_at.calls.size <= 1
   claim never uses files except [io.File.write_at]
 
-  @outputs.audio.write_at(@job.header_bytes + frame * @job.rule.frame_bytes, samples)
+  audio.write_at(@job.header_bytes + frame * @job.rule.frame_bytes, samples)
   write_behind.note_write(samples.size)
 }
 
@@ -284,9 +292,9 @@ fn Pass.finish(self, totals: Totals) {
     any Pass.write_takes(_, takes) returned _ { takes == [last] }
   }
 
-  claim if succeeds {
+  claim if succeeds and @outputs.audio is some(audio) {
     last io.File.resize(file, size) returned _
-      and file.name == @outputs.audio.name
+      and file.name == audio.name
       and size == @job.header_bytes + totals.kept * @job.rule.frame_bytes
   }
 
@@ -294,5 +302,6 @@ fn Pass.finish(self, totals: Totals) {
   if totals.last_take is some(last) { @write_takes([last]) }
 
   // Drop any provisional silence that nothing has written over.
-  @outputs.audio.resize(@job.header_bytes + totals.kept * @job.rule.frame_bytes)
+  audio = @outputs.audio else return
+  audio.resize(@job.header_bytes + totals.kept * @job.rule.frame_bytes)
 }

@@ -44,6 +44,24 @@ test "in any order of workers, both files match the model" (
   expect_model(loud, minimum, simulate(only: [], () => condense(loud, minimum, block_frames)))
 }
 
+test "with no file for the audio, it gives the same list and totals, and writes nothing else" (
+  runs: Runs,
+  minimum: SmallMinimum,
+  block_frames: SmallBlock,
+) {
+  loud = model.expand(runs)
+  Fs.files["tape"] = model.recording(loud)
+  rule = Rule(:s16, 2, -60.0, minimum)
+  job = Job { frames: loud.size, rule, rate: 1000, block_frames, threads: 3, sync_bytes: 12 }
+  outputs = Outputs { audio: none, takes: io.create_new("list", none) }
+  totals = simulate(only: [], () => run(job, io.open("tape"), outputs))
+
+  list = model.take_list(loud, minimum)
+  expect io.read_text("list") == list
+  expect Disk.write_at.calls.sum(call => call.args.data.size) == list.size
+  expect totals == run_job(job)
+}
+
 test "what surrounds the samples isn't audio, and the header's room is left blank" (
   runs: Runs,
   minimum: SmallMinimum,

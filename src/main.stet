@@ -6,7 +6,7 @@ import sockets
 import ./block { Rule }
 import ./board { Stopped }
 import ./markers { TakeList }
-import ./output_folder { AudioKind, WouldReplaceInput }
+import ./output_folder { AudioKind, WouldMisdescribeAudio, WouldReplaceInput }
 import ./pass { BlockFrames, Job, Threads }
 import ./pcm { Channels, Decibels, Encoding }
 import ./tally { Totals }
@@ -204,6 +204,10 @@ fn run(options: Options) -> u8 {
       BadFormat(problem) => io.report(2, "condense: can't use this WAV: {problem}")
       Damage(damage) => io.report(2, "condense: this WAV is damaged: {damage}")
       WouldReplaceInput(_) => io.report(2, "condense: the results would replace the recording")
+      WouldMisdescribeAudio(_) => io.report(
+        2,
+        "condense: this list wouldn't describe the folder's condensed audio. Try in another folder",
+      )
       io.Error(e) if e.reason is not :canceled => io.report(1, "condense: {e}")
       io.Error(_) | Stopped(_) => io.report(1, "condense: interrupted")
     }

@@ -1,5 +1,7 @@
 // Saves the two results so that a take list only ever stands beside the audio that it describes.
 import io
+import tasks
+import ./board { Stopped }
 import ./pass { Outputs }
 
 pub table AudioKind | file: Str       | draft: Str {
@@ -12,6 +14,8 @@ const takes_draft = "takes.txt.partial"
 const result_names = [AudioKind.raw.file, AudioKind.wav.file, takes_name]
 const draft_names = [AudioKind.raw.draft, AudioKind.wav.draft, takes_draft]
 
+const compare_bytes = 64 << 10
+
 table AudioKind.other(self) -> AudioKind {
   :raw => :wav
   :wav => :raw
@@ -20,34 +24,47 @@ table AudioKind.other(self) -> AudioKind {
 // The recording is one of the files that a save replaces.
 pub data WouldReplaceInput {}
 
-// Has `fill` write two drafts, and puts them in place if it succeeds.
+// A take list that's saved alone would change the one that belongs with the folder's audio.
+pub data WouldMisdescribeAudio {}
+
+// Has `fill` write the drafts, and puts them in place if it succeeds. With no kind of audio,
+// there's only the take list's.
 pub fn save<T: Owned, E>(
   path: Path,
-  kind: AudioKind,
+  kind: AudioKind?,
   input: io.Stat,
   fill: fn(Outputs) -> T fails E | io.Error,
-) -> T fails E | io.Error | WouldReplaceInput {
-  // An earlier result isn't touched until both drafts are safely on the disk.
-  claim before io.Folder.sync(_, _) { is_synced(kind.draft) and is_synced(takes_draft) }
+) -> T fails E | io.Error | WouldReplaceInput | WouldMisdescribeAudio | Stopped {
+  // An earlier result isn't touched until the drafts are safely on the disk.
+  claim before io.Folder.sync(_, _) {
+    is_synced(takes_draft) and if kind is some(audio) { is_synced(audio.draft) }
+  }
+
   claim before io.Folder.create_new(_, name) { is_draft(name) }
   claim before io.Folder.remove(_, name, _) {
     is_draft(name)
       or (name == takes_name and io.Folder.sync(path: "") returned _)
-      or (name == kind.other().file and is_removed(takes_name))
+      or (kind is some(audio) and name == audio.other().file and is_removed(takes_name))
   }
 
   // The take list goes first and comes back last, since it marks the result as finished.
   claim before io.Folder.rename(_, from, to, _, _) {
     is_removed(takes_name)
-      and is_removed(kind.other().file)
-      and if to == takes_name {
-        from == takes_draft and is_in_place(kind.draft, kind.file)
+      and if kind is some(audio) {
+        is_removed(audio.other().file)
+          and if to == takes_name {
+            from == takes_draft and is_in_place(audio.draft, audio.file)
+          } else {
+            from == audio.draft and to == audio.file
+          }
       } else {
-        from == kind.draft and to == kind.file
+        from == takes_draft and to == takes_name
       }
   }
 
-  claim if succeeds { is_in_place(takes_draft, takes_name) }
+  claim if succeeds {
+    is_in_place(takes_draft, takes_name) or (kind is none and matches_saved_list returned true)
+  }
 
   // It has no other way to read or change a file.
   claim never uses files except [
@@ -61,6 +78,7 @@ pub fn save<T: Owned, E>(
     io.Folder.rename,
     io.File.sync,
     io.File.close,
+    matches_saved_list,
   ]
 
   folder = io.Folder.open_or_create(path)
@@ -70,7 +88,12 @@ pub fn save<T: Owned, E>(
   }
 
   remove_drafts(folder)  // A run that was killed leaves them behind.
-  fill_and_publish(folder, kind, fill) catch failure {
+  {
+    match kind {
+      some(audio) => fill_and_publish(folder, audio, fill)
+      none => fill_and_publish_list(folder, fill)
+    }
+  } catch failure {
     clean_up(() => remove_drafts(folder))
     fail failure
   }
@@ -95,14 +118,66 @@ fn fill_and_publish<T: Owned, E>(
   folder.remove(takes_name)
   folder.remove(kind.other().file)
   folder.rename(kind.draft, kind.file)
+  publish_takes(folder)
+  filled
+}
+
+// The audio has to stay as it is. So if there's any, its take list has to stay too.
+fn fill_and_publish_list<T: Owned, E>(
+  folder: io.Folder,
+  fill: fn(Outputs) -> T fails E | io.Error,
+) -> T fails E | io.Error | WouldMisdescribeAudio | Stopped {
+  (has_raw, has_wav) = (has_audio(folder, :raw), has_audio(folder, :wav))
+  drafts = Outputs { audio: none, takes: folder.create_new(takes_draft, replacing: takes_name) }
+  filled = fill(drafts)
+  if has_raw or has_wav {
+    if not matches_saved_list(folder, drafts.takes) { fail WouldMisdescribeAudio {} }
+    folder.remove(takes_draft)
+    return filled
+  }
+
+  sync_and_close(take drafts.takes)
+  folder.sync()
+  folder.remove(takes_name)
+  publish_takes(folder)
+  filled
+}
+
+fn publish_takes(folder: io.Folder) {
   folder.rename(takes_draft, takes_name) catch failure {
     // The name may have changed though it couldn't be synced, and a failed run mustn't look
     // finished.
     clean_up(() => folder.remove(takes_name))
     fail failure
   }
+}
 
-  filled
+// Anything but a file under this name stops a run, as it does one that saves audio.
+fn has_audio(folder: io.Folder, kind: AudioKind) -> Bool {
+  found = folder.stat(kind.file) else return false
+  match found.kind {
+    :file => true
+    :folder => fail folder.error(kind.file, :is_folder)
+    :link => fail folder.error(kind.file, :link)
+    else => fail folder.error(kind.file, :not_file)
+  }
+}
+
+// Says whether the folder's take list has just the draft's bytes.
+fn matches_saved_list(folder: io.Folder, draft: io.File) -> Bool {
+  claim never uses files except [files.read]
+
+  size = draft.size()
+  if folder.stat(takes_name)?.size != size { return false }
+  saved = folder.open(takes_name)
+  for at in 0..size by compare_bytes {
+    bytes = min(compare_bytes, size - at)
+    piece = draft.read_exact(at, bytes) else fail draft.error(:changed)
+    if saved.read_exact(at, bytes) != piece { return false }
+    if not tasks.yield_now() { fail Stopped {} }
+  }
+
+  true
 }
 
 // Returns the name of the earlier audio, whose permissions the new audio keeps. As `create_new`

@@ -4,7 +4,7 @@ import system { FakeDisk }
 with Fs, Disk, FileInfo, FileControl = FakeDisk.new()
 
 // Saves a result whose files both say which run made them, and calls `then` once they're written.
-fn save_run(label: Str, kind: AudioKind, then: fn()) {
+fn save_run(label: Str, kind: AudioKind?, then: fn()) {
   if not io.exists("tape") { io.save("tape", [1, 2]) }
   save("out", kind, io.open("tape").stat(), outputs => {
     if outputs.audio is some(audio) { audio.write_at(0, "{label} audio") }
@@ -114,4 +114,93 @@ test "a recording that's linked into the folder is never changed" {
   }
 
   expect io.read("tape") == [1, 2]
+}
+
+fn holds_only_list(label: Str) -> Bool {
+  io.list_names("out") == [takes_name] and io.read_text("out/{takes_name}") == "{label} takes"
+}
+
+test "a list alone replaces an earlier one, keeps its permissions, and clears away every draft" {
+  save_run("old", none, () => {})
+  file_details.chmod("out/takes.txt", 0o600)
+  for name in ["condensed.raw", "condensed.wav", "takes.txt"] { io.save("out/{name}.partial", "x") }
+  save_run("new", none, () => {
+    expect io.list_names("out") == ["takes.txt", "takes.txt.partial"]
+  })
+
+  expect holds_only_list("new")
+  expect file_details.metadata("out/takes.txt", follow: false)?.mode == 0o600
+}
+
+test "beside audio, a list alone is refused unless it's the one that's there" {
+  kind = each(AudioKind.all)
+  save_run("old", kind, () => {})
+  before = io.list("out")
+  expect save_run(each("new", "", "older"), none, () => {}) fails WouldMisdescribeAudio {}
+  save_run("old", none, () => {})
+  expect holds_only("old", kind) and io.list("out") == before
+
+  // A crash can leave audio with no list, and a new one would make it look finished.
+  io.remove("out/takes.txt")
+  expect save_run("old", none, () => {}) fails WouldMisdescribeAudio {}
+  expect io.list_names("out") == [kind.file]
+}
+
+test "long lists are compared to their last byte" {
+  label = "x".repeat(2 * compare_bytes)
+  save_run(label, :raw, () => {})
+  save_run(label, none, () => {})
+
+  var list = io.read("out/takes.txt")
+  list[each(0, compare_bytes - 1, compare_bytes, list.size - 1)] = '?'
+  io.save("out/takes.txt", list)
+  expect save_run(label, none, () => {}) fails WouldMisdescribeAudio {}
+}
+
+test "a folder or a link under a result's name stops a list alone, as it does a full run" {
+  io.make_folders("out")
+  name = each("condensed.raw", "condensed.wav", "takes.txt")
+  if each(true, false) {
+    io.make_folders("out/{name}")
+  } else {
+    file_details.make_symlink("lost", "out/{name}")
+  }
+
+  failures = [some(AudioKind.raw), none].map(kind => {
+    save_run("new", kind, () => {}) catch io.Error(e) { return e.text() }
+    panic("it's stopped")
+  })
+
+  expect failures[0] == failures[1] and io.list_names("out") == [name]
+}
+
+test "after a power cut, the earlier list is whole or the new one is" {
+  save_run("old", none, () => {})
+  changes = each(0..=8)
+  var is_saved = true
+  save_run("new", none, () => Disk.power_loss_after = changes) catch _ { is_saved = false }
+  if changes == 8 { expect is_saved }  // So no change was left out.
+  Disk.restart(each(0..10))
+
+  if is_saved {
+    expect holds_only_list("new")
+  } else if io.exists("out/{takes_name}") {
+    expect io.read_text("out/{takes_name}") is "old takes" | "new takes"
+  } else {
+    expect io.read_text("out/{takes_draft}") == "new takes"
+  }
+}
+
+test "whichever change fails, a list alone leaves no draft and no new list" {
+  save_run("old", none, () => {})
+  changes = each(0..=8)
+  var is_saved = true
+  save_run("new", none, () => Disk.failing_changes = [changes]) catch _ { is_saved = false }
+  if changes == 8 { expect is_saved }  // So no change was left out.
+
+  if is_saved {
+    expect holds_only_list("new")
+  } else {
+    expect holds_only_list("old") or io.list_names("out").is_empty()
+  }
 }

@@ -39,6 +39,7 @@ data Options {
   threads: Threads?,             // how many workers to run, if not one for each core
   block_frames: BlockFrames?,    // frames in a worker's block, if not 512 KiB of them
   wav: Bool,                     // write a WAV, even if the recording is raw
+  list_only: Bool,               // write takes.txt and print the counts, but write no audio
 }
 
 Options is cli.Cli {
@@ -171,7 +172,8 @@ fn condense(options: Options) -> Text {
 
   job = plan(options, source, stat.size)
   kind: AudioKind = if source.format_chunk is none { :raw } else { :wav }
-  output_folder.save(options.folder.path(), kind, stat, outputs => {
+  saved_audio = if options.list_only { none } else { some(kind) }
+  output_folder.save(options.folder.path(), saved_audio, stat, outputs => {
     totals = pass.run(job, input, outputs)
     if outputs.audio is some(audio) and source.format_chunk is some(chunk) {
       list = TakeList { file: outputs.takes, layout: job.layout(), takes: totals.takes() }

@@ -388,3 +388,155 @@ test "a WAV that's rewritten during the run isn't mixed with the old one" with s
     }
   })
 }
+
+fn holds_list_alone(minimum: Int) -> Bool {
+  read_file("out/takes.txt") == model.take_list(session, minimum)
+    and read_file_bytes("out/condensed.raw") is none
+    and read_file_bytes("out/condensed.wav") is none
+}
+
+test "a try replaces an earlier one, and writes no audio" with scenarios {
+  with_tool(() => {
+    loud = 0x4000
+    write_file("tape.raw", samples_of([0, 0, 0, loud, 0, 0, loud, 0, 0, 0, 0, loud, loud, 0], 2))
+    write_file("out/takes.txt", "an earlier try\n")
+    expect run_command("tape.raw out -m 300ms -c 1 -r 10 --list-only")
+      == counts("14 frames (0:00:01.400)", "7 frames (0:00:00.700)", "7 frames (0:00:00.700)", 2)
+    expect run_command("out/condensed.raw again")
+      == refused(1, "\"out/condensed.raw\": no such file or folder")
+    expect run_command("out/takes.txt again -e s24 -c 1 -r 10")
+      == counts("79 frames (0:00:07.900)", "79 frames (0:00:07.900)", "0 frames (0:00:00.000)", 1)
+  })
+}
+
+test "two tries on a WAV, and then the full run" with scenarios {
+  with_tool(() => {
+    levels = [0x4000, 0x4000_0000, 0x100, 0x100_0000, 0x100_0100, 0x4000_4000, 0, 0, 0, 0]
+    write_file("reel.wav", riff_file([
+      chunk("fmt ", plain_format(1, 16, 2, 10)),
+      chunk("data", samples_of(levels, 4)),
+      chunk("note", "Reel 9"),
+    ]))
+
+    whole = "10 frames (0:00:01.000)"
+    expect run_command("reel.wav out -m 300ms --list-only")
+      == counts(whole, "6 frames (0:00:00.600)", "4 frames (0:00:00.400)", 1)
+    chosen = counts(whole, "3 frames (0:00:00.300)", "7 frames (0:00:00.700)", 2)
+    expect run_command("reel.wav out -m 300ms -t -40 --list-only -j 4 --block-frames 1") == chosen
+    expect run_command("out/condensed.wav again")
+      == refused(1, "\"out/condensed.wav\": no such file or folder")
+    expect run_command("reel.wav out -m 300ms -t -40") == chosen
+    expect run_command("reel.wav out -m 300ms -r 48000 --list-only")
+      == refused(2, "--rate disagrees with the WAV, which says 10")
+  })
+}
+
+test "a try gives the list and the counts that the full run then does" (
+  runs: model.Runs,
+  minimum: model.SmallMinimum,
+  kind: AudioKind,
+  asks_for_wav: Bool,
+) with scenarios {
+  loud = model.expand(runs)
+  tape = model.recording(loud)
+  reel = riff_file([chunk("fmt ", stereo), chunk("data", tape), chunk("note", "loud!")])
+  full_run = command(minimum, kind) + if asks_for_wav { " --wav" } else { "" }
+  scenarios.run(main, autostart: false, files: [("tape", tape), ("reel", reel)], () => {
+    tried = run_command("{full_run} --list-only")
+    expect tried.exit_code == 0 and read_file("out/takes.txt") == model.take_list(loud, minimum)
+    expect run_command(full_run) == tried
+    expect read_file("out/takes.txt") == model.take_list(loud, minimum)
+  })
+}
+
+test "a try needs only enough disk for its list" with scenarios {
+  with_tool(() => {
+    loud = List.filled(999, true)
+    write_file("music", model.recording(loud))
+    list = model.take_list(loud, 1)
+    scenarios.main_host().edit_disk(disk => disk.free_bytes = list.size)
+    full_run = "music out -r 1000 {each("", "--wav")}"
+    expect run_command(full_run).exit_code == 1
+    expect run_command("{full_run} --list-only").exit_code == 0
+    expect read_file("out/takes.txt") == list
+  })
+}
+
+test "a try is refused whatever a full run is, in the same words" with scenarios {
+  with_tool(() => {
+    write_file("empty", "")
+    write_file("short", riff_file([chunk("fmt ", stereo), chunk("data", "loudloud")])[..48])
+    write_file("bytes", riff_file([chunk("fmt ", plain_format(1, 8, 2, 1000)), chunk("data", [])]))
+    inside = "out/{each("condensed.raw", "condensed.wav", "takes.txt")}{each("", ".partial")}"
+    write_file(inside, "tape")
+    for full_run in [
+      "lost out",
+      ". out",
+      "/dev/null out",
+      "tape empty",
+      "short out",
+      "bytes out",
+      "{inside} out",
+      "tape out -e s24",
+      "reel out -c 1",
+      "empty out -c 32768 --wav",
+      "tape out -j 0",
+      "tape out -m 1000000h -r 4000000000",
+    ] {
+      refusal = run_command(full_run)
+      expect refusal.exit_code != 0 and run_command("{full_run} --list-only") == refusal
+    }
+
+    expect read_file(inside) == "tape"
+  })
+}
+
+test "a try in a folder with a result is refused if its list differs" with scenarios {
+  with_tool(() => {
+    (old_kind, kind) = (each(AudioKind.all), each(AudioKind.all))
+    saved = run_command(command(5, old_kind))
+    expect run_command("{command(3, kind)} --list-only") == refused(
+      2,
+      "this list wouldn't describe the folder's condensed audio. Try in another folder",
+    )
+    expect holds_result(5, old_kind) and not holds_draft()
+
+    expect run_command("{command(5, kind)} --list-only") == saved
+    expect holds_result(5, old_kind) and not holds_draft()
+  })
+}
+
+test "whatever fails, a try leaves a result whole" with scenarios {
+  with_tool(() => {
+    kind = each(AudioKind.all)
+    expect run_command(command(5, kind)).exit_code == 0
+    minimum = each(3, 5)
+    outcome = simulate(() => run_command("{command(minimum)} --list-only"))
+    expect holds_result(5, kind)
+    if minimum == 3 { expect outcome.exit_code != 0 }
+  })
+}
+
+test "whenever a signal comes, a try leaves one whole list and no draft" with scenarios {
+  with_tool(() => {
+    expect run_command("{command(5)} --list-only").exit_code == 0
+    operation = each(1..=60)
+    running = start_command("{command(3)} --list-only")
+    (_, sent) = sim.pause_at_file_operation(
+      operation,
+      1m,
+      () => running.wait_for_exit(1m),
+      _ => running.signal(:term),
+    )
+
+    if operation == 60 { expect sent is none }  // So no operation was left out.
+    expect not holds_draft()
+    expect holds_list_alone(if running.stderr() == "condense: interrupted\n" { 5 } else { 3 })
+  })
+}
+
+test "a try takes turns with another try, or with a full run" with scenarios {
+  with_tool(() => {
+    check_concurrent("{command(3)} --list-only", "{command(5)} {each("", "--list-only")}")
+  })
+}

@@ -72,6 +72,7 @@ check("a fmt chunk of 64 MiB", "", takes=1)
 write_tape((b"loud" + bytes(4)) * 1024, 1024)
 check("a million takes", "--rate 1 --min-silence 1s --block-frames 1024", takes=1 << 20)
 check("a million markers", "--rate 1 --min-silence 1s --block-frames 1024 --wav", takes=1 << 20)
+check("a try beside them", "-r 1 -m 1s --block-frames 1024 --list-only", takes=1 << 20)
 
 # This comes last, since it makes this process large.
 _, _, markers = read_result("out")

@@ -3,6 +3,7 @@
 import itertools
 import os
 import random
+import shutil
 import struct
 import subprocess
 from pathlib import Path
@@ -64,6 +65,18 @@ def check_as_wav(body, audio, options):
         assert found == body and Path("out/condensed.wav").read_bytes()[start:][:size] == audio
 
 
+def check_as_try(options):
+    """Follows check_as_wav. A try on either recording gives a full run's list and counts."""
+    options = list(map(str, options))
+    printed = subprocess.check_output([PROGRAM, "tape", "out", *options])
+    for recording in ["tape", "reel"]:
+        command = [PROGRAM, recording, "try", "--list-only", *options]
+        assert subprocess.check_output(command) == printed
+        assert os.listdir("try") == ["takes.txt"]
+        assert Path("try/takes.txt").read_bytes() == Path("out/takes.txt").read_bytes()
+        shutil.rmtree("try")
+
+
 def check_random_session(encoding, channels, minimum):
     loud = []
     while len(loud) < 40_000:
@@ -77,6 +90,7 @@ def check_random_session(encoding, channels, minimum):
         options += ["-j", threads, "--block-frames", block_frames]
         assert condense(*options) == expected, options
         check_as_wav(format_body(encoding, channels, 1000), expected[0], options)
+        check_as_try(options)
 
 
 def check_hours_of_silence():

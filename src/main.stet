@@ -161,6 +161,13 @@ fn condense(options: Options) -> Text {
       and frame_bytes == job.rule.frame_bytes
   }
 
+  // A try writes no audio, and only a try saves none.
+  claim before output_folder.save(_, kind, _, _) { (kind is none) == options.list_only }
+  claim before pass.run(_, _, outputs) { (outputs.audio is none) == options.list_only }
+  claim if options.list_only {
+    pass.Pass.write_audio never called and wav_writer.finish never called
+  }
+
   input = io.open(options.recording.path())
   stat = input.stat()
   if stat.kind is :folder { fail input.error(:is_folder) }

@@ -66,6 +66,21 @@ pub fn save<T: Owned, E>(
     is_in_place(takes_draft, takes_name) or (kind is none and matches_saved_list returned true)
   }
 
+  // A list alone never creates, replaces or removes audio.
+  claim before io.Folder.create_new(_, name) { kind is not none or name == "takes.txt.partial" }
+  claim before io.Folder.rename(_, from, to, _, _) {
+    kind is not none or not (is_audio(from) or is_audio(to))
+  }
+
+  claim before io.Folder.remove(_, name, _) { kind is not none or not is_audio(name) }
+
+  // Nor does it touch the saved list, unless it has seen that there's no audio to describe.
+  claim before io.Folder.remove(_, name, _) {
+    kind is not none
+      or name != takes_name
+      or (is_absent("condensed.raw") and is_absent("condensed.wav"))
+  }
+
   // It has no other way to read or change a file.
   claim never uses files except [
     fill,
@@ -194,6 +209,10 @@ fn replaced_audio(folder: io.Folder, kind: AudioKind) -> Str {
 spec fn is_draft(name: Str) -> Bool {
   name == AudioKind.raw.draft or name == AudioKind.wav.draft or name == takes_draft
 }
+
+spec fn is_audio(name: Str) -> Bool { name == "condensed.raw" or name == "condensed.wav" }
+
+spec fn is_absent(name: Str) -> Bool { io.Folder.stat(path: name) returned none }
 
 spec fn is_removed(name: Str) -> Bool { io.Folder.remove(path: name, durable: true) returned _ }
 

@@ -163,6 +163,9 @@ fn Pass.condense_block(self, index: Size, edit samples: [u8]) {
   claim before Pass.write_audio(_, _, _, _) { board.look_back returned _ }
   claim before Pass.write_takes(_, _) { board.look_back returned _ }
 
+  // With no file for the audio, it writes none.
+  claim before Pass.write_audio(_, file, _, _) { file.name == @outputs.audio?.name }
+
   // The summary that it publishes is true of the block.
   claim before board.look_back(block, summary, minimum) {
     block == index and minimum == @job.rule.minimum and every blocks: Blocks {
@@ -173,7 +176,6 @@ fn Pass.condense_block(self, index: Size, edit samples: [u8]) {
   }
 
   // It writes its uncut frames at their place, once the blocks that could erase them are written.
-  claim before Pass.write_audio(_, file, _, _) { file.name == @outputs.audio?.name }
   claim before Pass.write_audio(_, _, at, bytes) {
     every blocks: Blocks {
       if @is_working_on(blocks, index, old samples) {

@@ -43,3 +43,34 @@ These are as NOTES.md says, but could hurt a user.
 - A recording that's cut short, extended, replaced or removed during a run, a folder that's moved or removed, a limit on file size or open files, a closed standard output, and `nohup`.
 
 I didn't try a power cut, a really full disk, or an RF64 result.
+
+## 2027-01-08, of 89a5721
+The code is that of the review above, so its bugs are still open. This one looked at what happens while a result is being replaced, at failing system calls, at permissions and at RF64 results. All of it was seen in the built program.
+
+### Bugs, worst first
+**4. A second Ctrl-C stops a run halfway through replacing a result, and leaves neither the old one nor the new.**
+- Input: big.raw is 100 s of noise and 100 s of zeros, 216 times, in the default format (12 hours, 8.3 GB). Run `condense big.raw out`, and then `condense big.raw out --wav`. As soon as out/takes.txt disappears, press Ctrl-C, and again 0.3 s later. That part of the save took about 0.8 s, and the first press shows no effect during it.
+- Right answer: the whole new result, as one Ctrl-C or two TERMs give. NOTES.md says "Once a run has begun to replace the earlier result, a signal doesn't stop that", and that a run has 30 seconds to stop after INT, and leaves no unfinished files.
+- It ended by INT and printed nothing, three times out of three on a terminal. The earlier condensed.raw and takes.txt were gone, and the folder held only condensed.wav.partial and takes.txt.partial. The next try cleared those away.
+- Without `--wav`, it left the new condensed.raw and takes.txt.partial, but no takes.txt, and a try there was then refused. One QUIT at the same moment also stops the save, with the old list gone.
+
+**5. A run that may not replace the earlier audio still deletes its take list.**
+- Input: `condense tape.raw out`, then lock the audio against changes with `chattr +i out/condensed.raw`, and then `condense tape.raw out -m 10s`. It's the same with `--wav`.
+- Right answer: exit with 1 and leave the earlier result whole, as when the folder is read-only. NOTES.md allows a lost list only after "a crash or a failing disk", and this is neither.
+- It exited with 1 and `"out/condensed.raw.partial": access is denied` (with `--wav`, it names condensed.raw). Only the old condensed.raw was left, and nothing said that takes.txt was gone. A try with the first run's options is refused there, so it can't put the list back.
+
+### For the owner to decide
+These are as NOTES.md or README.md says, but could hurt a user.
+- **A result that's moved into the folder during a try loses its list.** README.md names this gap. The try exited with 0, and left its own list of 216 takes beside audio that has two, against rule 9.
+- **Audio under the other name is deleted without warning, even if it's read-only and this program didn't write it.** A raw run removed my own condensed.wav, of mode 444, from a folder with no takes.txt. A read-only result is replaced too.
+- **Two kinds of WAV that have all their audio are refused as damaged,** and no option gets past that. One has sizes of 0xFFFFFFFF, as a writer to a pipe may leave them. The other is padded with zeros to a multiple of 512 bytes.
+
+### What I tried that held
+- Seven results within 230 bytes of 4 GiB, in s16, s24 and f32, read by a parser of my own and then by a try. They included files of exactly 4 GiB and of 2 bytes less, audio of an odd size, and audio that only its markers push into RF64. Also 999,999 to 1,000,001 takes, with every marker checked.
+- About 1,400 runs and tries in which `strace` made a system call fail, as a full or failing disk would, and a failing background sync. None exited with 0 and a wrong result, or left a list beside the wrong audio. An earlier result was lost only once replacing had begun.
+- Three WAVs cut short at every byte after the twelfth, and 3,000 with damaged headers. Nothing panicked, and a cut file was accepted only with all its audio. Also a WAV inside a WAV's audio, and chunks whose bodies look like `data` or `fmt `.
+- One or two INTs during a slow final sync, and TERM while waiting for the folder's lock.
+- Unreadable files and parents, read-only and sticky folders, names that aren't UTF-8, `..` after a link, /dev/stdin, and all three standard streams closed.
+- About 70 ways to write the options, such as `-m 0.1min`, `-m 6,5s` and `-r 44.1k`. None was misread.
+
+I didn't try a power cut, a really full disk, or a network or FAT disk.

@@ -150,6 +150,40 @@ test "a transfer whose size was left at 0 is refused" with scenarios {
   })
 }
 
+// One channel at ten frames a second.
+fn slow_format(bits: Int) -> List<u8> { chunk("fmt ", plain_format(1, bits, 1, 10)) }
+
+// Ten frames of 24 bits. The sizes that its ds64 stands in for are 0x7f7f7f7f.
+fn bw64_reel() -> List<u8> {
+  (loud, unused) = (0x40_0000, number(0x7f7f_7f7f, 4))
+  audio = samples_of([loud, loud, 0, 0, 0, 0, loud, 0, 0, loud], 3)
+  concat(["BW64", unused, "WAVE", ds64(102, 30, 10), slow_format(24), "data", unused, audio])
+}
+
+test "two WAVs that were joined with cat are refused" with scenarios {
+  with_tool(() => {
+    loud = 0x4000
+    first = riff_file([slow_format(16), chunk("data", samples_of([loud, loud, 0, 0, 0, loud], 2))])
+    second = riff_file([slow_format(16), chunk("data", samples_of([loud; 4], 2))])
+    write_file("ab.wav", first + each(second, bw64_reel()))
+    expect run_command("ab.wav out -m 300ms {each("", "--list-only")}") == refused(
+      2,
+      "this WAV is damaged: it looks like WAVs joined together, with the second at byte 56",
+    )
+    expect read_file("out/takes.txt") is none
+  })
+}
+
+test "a WAV's signature means nothing in audio or in a chunk's body" with scenarios {
+  with_tool(() => {
+    audio = concat(["RIFF", [0; 4], "WAVE", samples_of([0, 0, 0, 0x4000], 2)])
+    note = chunk("note", riff_file([]))
+    write_file("reel.wav", riff_file([slow_format(16), chunk("data", audio), note]))
+    expect run_command("reel.wav out -m 300ms")
+      == counts("10 frames (0:00:01.000)", "7 frames (0:00:00.700)", "3 frames (0:00:00.300)", 2)
+  })
+}
+
 test "--wav replaces a raw result with a WAV that can be read again" with scenarios {
   with_tool(() => {
     write_file("tape.raw", samples_of([0x4000, 0x4000, 0, 0, 0, 0, 0, 0x2000, 0, 0x2000], 2))

@@ -67,6 +67,11 @@ pub fn read_wav(input: io.File, file_bytes: Size) -> Wav? {
       and wav.audio.size % wav.format.frame_bytes() == 0
   }
 
+  // No chunk that it skips is another WAV, whose audio would be left out.
+  claim if succeeds and result is not none {
+    has_no_chunk("RIFF") and has_no_chunk("RF64") and has_no_chunk("BW64")
+  }
+
   // It reads no body but those of fmt and ds64.
   claim never uses files except [read_signature, read_chunk, read_format, read_long_size]
   claim before read_format(_, body) { is_latest_chunk("fmt ", body) }

@@ -52,6 +52,39 @@ test "only the data chunk is audio, and it's found without reading it or any ski
     == 12 + 8 * headers + mono.size + 8 * Int(is_rf64)
 }
 
+type Signature = riff | rf64 | bw64
+data Reel { signature: Signature, frames: List<[u8; 3]>, note: List<u8>?, lacks_last_pad: Bool }
+
+fn Reel.audio(self) -> List<u8> { @frames.flat_map(frame => copy frame[..]) }
+
+fn Reel.file(self) -> List<u8> {
+  (audio, note) = (@audio(), @note.map(body => chunk("note", body)) else [])
+  file = if @signature is :riff {
+    riff_file([fmt, chunk("data", audio), note])
+  } else {
+    rf64_file([ds64(0, audio.size, 0), fmt, long_data(audio), note])
+  }
+
+  left_off = if @lacks_last_pad { (@note?.size else audio.size) % 2 } else { 0 }
+  concat([@signature.name.upper_ascii(), file[4..file.size - left_off]])
+}
+
+test "whichever WAVs are joined, they're refused as that" (
+  first: Reel,
+  second: Reel,
+  stated_size: u32?,
+) {
+  var later = second.file()
+  if stated_size is some(size) { later = concat([later[..4], size.le_bytes(), later[8..]]) }
+  if first.signature is :bw64 { return }  // Such a file is raw.
+  expect audio_in(first.file()) == first.audio()
+
+  var refusal = ""
+  _ = read_file(first.file() + later) catch Damage(damage) { refusal = "{damage}" }
+  expect refusal
+    == "it looks like WAVs joined together, with the second at byte {first.file().size}"
+}
+
 test "a file is raw unless its first 12 bytes are a WAV's" {
   for start in [
     "", "RIFF....WAV", "RIFF....AVI LIST", "RIFX....WAVE", "BW64....WAVE", "riff....WAVE",

@@ -10,7 +10,7 @@
 4. The take list tells me where each part of the condensed file came from, with no gap or overlap.
 5. Each sample is read once, apart from a look at a file's first 12 bytes. Memory doesn't grow with the recording, its silences, the minimum, the markers or the skipped chunks.
 6. My recording is never changed, and a run that fails never leaves a result that looks finished.
-7. A WAV gives me exactly the takes, counts and samples that its bare samples would. Nothing else in it is taken for audio, and none of its audio is overlooked.
+7. A WAV gives me exactly the takes, counts and samples that its bare samples would. Nothing else in it is taken for audio, and none of its audio is left out without a refusal.
 8. In every WAV that I get, each size is true and the markers agree with the take list.
 9. A take list never stands beside audio that it doesn't describe.
 10. A try gives me exactly the take list and the counts that the full run will.
@@ -30,6 +30,7 @@
 - An extensible format's samples are read at their stored width, so 24 valid bits in 32 are `s32`. It's refused if it has more valid bits than that.
 - The bytes-per-second figure in `fmt ` isn't checked, and is copied as it is.
 - A WAV is refused unless its chunks fill it exactly, each is named by four printable ASCII characters, there's one `fmt ` and later one `data`, the stated frame size fits the format, and the audio is whole frames. The last chunk may lack its pad byte, and the size in the first 12 bytes is ignored.
+- A WAV is refused as WAVs joined together if it has a chunk named `RIFF`, `RF64` or `BW64`, whatever size that states, or if another WAV begins in place of a pad byte.
 - An RF64 file also needs one whole `ds64`, anywhere before `data`. Its size for the audio wins over the `data` chunk's own. Its table of other sizes isn't read, so a file that needs that is refused.
 - A refusal exits with 2, says what's wrong, and leaves the folder as it was.
 - A run fails if the recording's size or modification time changes during it, or if the file holds more or less than its size says.

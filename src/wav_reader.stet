@@ -23,6 +23,7 @@ pub type Damage =
   | missing(name: Text)
   | data_too_early(needed: Text)
   | short_ds64
+  | joined_at(Size)
   | partial_frame(bytes: Size, frame_bytes: Size)
 
 pub Damage is Shown {
@@ -34,6 +35,7 @@ pub Damage is Shown {
       :missing(name) => "it has no {name} chunk"
       :data_too_early(needed) => "it has no {needed} chunk before its data"
       :short_ds64 => "its ds64 chunk is too short"
+      :joined_at(at) => "it looks like WAVs joined together, with the second at byte {at}"
       :partial_frame(bytes, frame_bytes) =>
         "its {bytes} bytes of audio don't divide into frames of {frame_bytes}"
     }
@@ -72,8 +74,9 @@ pub fn read_wav(input: io.File, file_bytes: Size) -> Wav? {
     has_no_chunk("RIFF") and has_no_chunk("RF64") and has_no_chunk("BW64")
   }
 
-  // It reads no body but those of fmt and ds64.
-  claim never uses files except [read_signature, read_chunk, read_format, read_long_size]
+  // It reads no body but those of fmt and ds64, apart from a look at where a WAV may begin.
+  claim never uses files except [read_signature, read_chunk, read_format, read_long_size, is_wav_at]
+  claim before is_wav_at(_, at, _) { last read_chunk returned chunk and at == chunk.body.end() }
   claim before read_format(_, body) { is_latest_chunk("fmt ", body) }
   claim before read_long_size(_, body) { is_latest_chunk("ds64", body) }
 
@@ -83,6 +86,7 @@ pub fn read_wav(input: io.File, file_bytes: Size) -> Wav? {
   while at < file_bytes {
     invariant if audio is some(body) { is_only_chunk("data", body) } else { has_no_chunk("data") }
     invariant if format is some(parsed) { is_only_format(parsed) } else { has_no_chunk("fmt ") }
+    invariant has_no_chunk("RIFF") and has_no_chunk("RF64") and has_no_chunk("BW64")
 
     chunk = read_chunk(input, at, file_bytes, long_size, container)
     if chunk.name == "fmt " {
@@ -95,6 +99,11 @@ pub fn read_wav(input: io.File, file_bytes: Size) -> Wav? {
       if audio is not none { fail Damage.repeated("data") }
       if format is none { fail Damage.data_too_early("fmt") }
       audio = chunk.body
+    }
+
+    // A WAV may end without its pad byte, and then one that's joined on begins in that place.
+    if chunk.body.size % 2 == 1 and is_wav_at(input, chunk.body.end(), file_bytes) {
+      fail Damage.joined_at(chunk.body.end())
     }
 
     at = chunk.body.start + padded(chunk.body.size)
@@ -152,6 +161,21 @@ fn read_signature(input: io.File, file_bytes: Size) -> Container? {
   if signature[..4] == "RIFF" { :riff } else if signature[..4] == "RF64" { :rf64 } else { none }
 }
 
+fn is_wav_name(name: [u8]) -> Bool { name == "RIFF" or name == "RF64" or name == "BW64" }
+
+// It reads the name first, since what follows any other name may be audio.
+fn is_wav_at(input: io.File, at: Size, file_bytes: Size) -> Bool {
+  claim never uses files except [read_bytes]
+  claim before read_bytes(_, from, size) {
+    size == 4
+      and (from == at or (from == at + 8 and last read_bytes returned name and is_wav_name(name)))
+  }
+
+  file_bytes - at >= signature_bytes
+    and is_wav_name(read_bytes(input, at, 4))
+    and read_bytes(input, at + 8, 4) == "WAVE"
+}
+
 // `long_size` is the audio's size from `ds64`, if there has been one.
 fn read_chunk(
   input: io.File,
@@ -177,6 +201,7 @@ fn read_chunk(
   if file_bytes - at < chunk_header_bytes { fail Damage.no_chunk_at(at) }
   header = read_bytes(input, at, chunk_header_bytes)
   if not header[..4].all(byte => byte is ' '..='~') { fail Damage.no_chunk_at(at) }
+  if is_wav_name(header[..4]) { fail Damage.joined_at(at) }
   name = header[..4].utf8() else panic("printable ASCII is text")
   size: u64 = if name == "data" and container is :rf64 {
     long_size else fail Damage.data_too_early("ds64")

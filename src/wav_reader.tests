@@ -47,9 +47,14 @@ test "only the data chunk is audio, and it's found without reading it or any ski
     audio: Extent { start, size: audio.size },
   }
 
-  headers = 2 + others.sum(bodies => bodies.size) + Int(is_rf64)
+  headers = 2 + others.sum(group => group.size) + Int(is_rf64)
+
+  // It looks at each pad byte that leaves room for a WAV. An empty data chunk alone leaves none.
+  bodies = others[0] + [mono] + others[1] + [audio] + others[2]
+  at_the_end = if audio.is_empty() and last.is_empty() { 2 } else { 1 }
+  pads = bodies[..bodies.size - at_the_end].count(body => body.size % 2 == 1)
   expect Disk.read_at.calls.sum(call => if call.result is :ok(size) { size } else { 0 })
-    == 12 + 8 * headers + mono.size + 8 * Int(is_rf64)
+    == 12 + 8 * headers + 4 * pads + mono.size + 8 * Int(is_rf64)
 }
 
 type Signature = riff | rf64 | bw64
@@ -105,6 +110,11 @@ test "only the last chunk may lack its pad byte" {
   file = riff_file(if each(true, false) { [fmt, odd_audio] } else { [fmt, odd_audio, odd_note] })
   expect audio_in(file[..file.size - 1]) == "one"
   expect read_file(riff_file([copy odd_note[..9], fmt, odd_audio])) fails :no_chunk_at(22)
+}
+
+test "a pad byte and the next name may spell a WAV's name" {
+  expect audio_in(riff_file([fmt, concat(["data", number(3, 4), "oneR"]), chunk("IFF ", "note")]))
+    == "one"
 }
 
 test "a transfer that's cut short anywhere in its audio or before it is refused" {

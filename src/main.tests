@@ -184,6 +184,38 @@ test "a WAV's signature means nothing in audio or in a chunk's body" with scenar
   })
 }
 
+test "a BW64 file is read in its own format, and so is its result" with scenarios {
+  with_tool(() => {
+    write_file("reel.wav", bw64_reel())
+    expect run_command("reel.wav out -m 300ms -j 4 --block-frames 1")
+      == counts("10 frames (0:00:01.000)", "6 frames (0:00:00.600)", "4 frames (0:00:00.400)", 2)
+    expect run_command("out/condensed.wav again -m 300ms")
+      == counts("6 frames (0:00:00.600)", "6 frames (0:00:00.600)", "0 frames (0:00:00.000)", 1)
+  })
+}
+
+test "an AIFF or a FLAC file is refused, whatever the options" with scenarios {
+  with_tool(() => {
+    common = concat(["COMM", [0, 0, 0, 18, 0, 1, 0, 0, 0, 3, 0, 16, 0x40, 2], [0; 8]])
+    sound = concat(["SSND", [0, 0, 0, 14], [0; 8], [0x40, 0, 0x40, 0, 0x40, 0]])
+    write_file("reel.aiff", concat(["FORM", [0, 0, 0, 52], "AIFF", common, sound]))
+    write_file("reel.bin", concat(["fLaC", [0, 0, 0, 34, 16, 0, 16], [0; 31]]))
+    (name, format) = each(("reel.aiff", "AIFF"), ("reel.bin", "FLAC"))
+    expect run_command(
+      "{name} out -m 300ms -c 1 -r 10 {each("", "--wav", "--list-only", "-e s32")}"
+    ) == refused(2, "can't read {format} files. Convert this one to a WAV")
+    expect read_file("out/takes.txt") is none
+  })
+}
+
+test "samples that only resemble an AIFF's beginning are raw" with scenarios {
+  with_tool(() => {
+    write_file("tape.raw", concat(["FORM", [0; 6], "AIFF"]))
+    expect run_command("tape.raw out -m 300ms -c 1 -r 10")
+      == counts("7 frames (0:00:00.700)", "4 frames (0:00:00.400)", "3 frames (0:00:00.300)", 2)
+  })
+}
+
 test "--wav replaces a raw result with a WAV that can be read again" with scenarios {
   with_tool(() => {
     write_file("tape.raw", samples_of([0x4000, 0x4000, 0, 0, 0, 0, 0, 0x2000, 0, 0x2000], 2))

@@ -152,7 +152,8 @@ fn read_signature(input: io.File, file_bytes: Size) -> Container? {
   claim if succeeds and file_bytes >= 12 {
     last read_bytes returned first
       and (result is some(:riff)) == (first[..4] == "RIFF" and first[8..] == "WAVE")
-      and (result is some(:rf64)) == (first[..4] == "RF64" and first[8..] == "WAVE")
+      and (result is some(:rf64))
+        == ((first[..4] == "RF64" or first[..4] == "BW64") and first[8..] == "WAVE")
   }
 
   if file_bytes < signature_bytes { return none }

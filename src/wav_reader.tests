@@ -81,7 +81,6 @@ test "whichever WAVs are joined, they're refused as that" (
 ) {
   var later = second.file()
   if stated_size is some(size) { later = concat([later[..4], size.le_bytes(), later[8..]]) }
-  if first.signature is :bw64 { return }  // Such a file is raw.
   expect audio_in(first.file()) == first.audio()
 
   var refusal = ""
@@ -90,14 +89,48 @@ test "whichever WAVs are joined, they're refused as that" (
     == "it looks like WAVs joined together, with the second at byte {first.file().size}"
 }
 
-test "a file is raw unless its first 12 bytes are a WAV's" {
-  for start in [
-    "", "RIFF....WAV", "RIFF....AVI LIST", "RIFX....WAVE", "BW64....WAVE", "riff....WAVE",
-  ] {
+test "a file that's nearly a WAV is raw" {
+  for start in ["", "RIFF....WAV", "RIFF....AVI LIST", "riff....WAVE"] {
     expect read_file(start) is none
   }
 
-  expect read_file(each("RIFF....WAVE", "RF64....WAVE")) fails Damage.missing("fmt")
+  expect read_file("{each("RIFF", "RF64", "BW64")}....WAVE") fails Damage.missing("fmt")
+}
+
+// How each known format begins. Four dots stand for any four bytes.
+const beginnings: List<(List<u8>, Text)> = [
+  (concat(["RIFF....WAVE"]), "WAV"),
+  (concat(["RF64....WAVE"]), "WAV"),
+  (concat(["BW64....WAVE"]), "WAV"),
+  (concat(["FORM....AIFF"]), "AIFF"),
+  (concat(["FORM....AIFC"]), "AIFF"),
+  (concat(["RIFX....WAVE"]), "RIFX"),
+  (concat(["riff", [0x2e, 0x91, 0xcf, 0x11, 0xa5, 0xd6, 0x28, 0xdb]]), "Wave64"),
+  (concat(["caff"]), "CAF"),
+  (concat(["fLaC"]), "FLAC"),
+]
+
+fn taken_for(file: [u8]) -> Text {
+  found = read_file(file) catch failure {
+    return if failure is Damage(_) { "WAV" } else { "{failure}" }
+  }
+
+  if found is none { "raw" } else { "WAV" }
+}
+
+test "a file is raw unless it has the whole of a known beginning" (size: [u8; 4], rest: List<u8>) {
+  for (pattern, format) in beginnings {
+    is_free = List.filled_by(pattern.size, i => 4 <= i < 8 and pattern[4..8] == "....")
+    start = List.filled_by(pattern.size, i => if is_free[i] { size[i - 4] } else { pattern[i] })
+    expect taken_for(start + rest).contains(format)
+    for at in 0..start.size {
+      expect taken_for(start[..at]) == "raw"
+
+      var changed = start + rest
+      changed[at] ^= 0x20
+      expect taken_for(changed).contains(if is_free[at] { format } else { "raw" })
+    }
+  }
 }
 
 test "the size in the first 12 bytes is ignored" {

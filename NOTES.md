@@ -24,7 +24,8 @@
 - A take is whatever lies between cuts. So a silent recording that's too short to cut is one take, and an empty one has none.
 
 **Reading**
-- A recording that begins with `RIFF` or `RF64`, any four bytes, and `WAVE` is a WAV, whatever its name. Any other is raw.
+- A recording that begins with `RIFF`, `RF64` or `BW64`, any four bytes, and `WAVE` is a WAV, whatever its name. BW64 is read exactly as RF64 is.
+- A recording is refused as one of the other formats in README.md even if the signature is all that it holds.
 - A raw recording that ends in a partial frame is refused, since its format was probably named wrongly.
 - A WAV's `fmt ` chunk, plain or extensible, gives its format. It's refused if its samples aren't integers of 16, 24 or 32 bits or 32-bit floats, or if `-e`, `-c` or `-r` disagrees with it.
 - An extensible format's samples are read at their stored width, so 24 valid bits in 32 are `s32`. It's refused if it has more valid bits than that.

@@ -12,7 +12,7 @@ import ./pcm { Channels, Decibels, Encoding }
 import ./tally { Totals }
 import ./timecode { Rate }
 import ./wav_format { BadFormat, Format }
-import ./wav_reader { Damage, Extent, FormatChunk, Wav }
+import ./wav_reader { Damage, Extent, FormatChunk, OtherFormat, Wav }
 import ./wav_writer
 
 // A block of this size stays in a core's cache from its read to its write. Larger ones were no
@@ -210,6 +210,8 @@ fn run(options: Options) -> u8 {
   counts = condense(options) catch failure {
     return match failure {
       Refusal(refusal) => io.report(2, "condense: {refusal}")
+      OtherFormat(other) =>
+        io.report(2, "condense: can't read {other.name} files. Convert this one to a WAV")
       BadFormat(problem) => io.report(2, "condense: can't use this WAV: {problem}")
       Damage(damage) => io.report(2, "condense: this WAV is damaged: {damage}")
       WouldReplaceInput(_) => io.report(2, "condense: the results would replace the recording")

@@ -1,5 +1,5 @@
-// A WAV begins with RIFF or RF64, a size and WAVE. Chunks fill the rest. Each has four bytes of
-// name, four of size, a body of that size, and a pad byte if the size is odd.
+// A WAV begins with RIFF, RF64 or BW64, a size and WAVE. Chunks fill the rest. Each has four bytes
+// of name, four of size, a body of that size, and a pad byte if the size is odd.
 
 pub const signature_bytes = 12
 pub const chunk_header_bytes = 8

@@ -5,6 +5,8 @@ import ./board { Stopped }
 import ./riff { chunk_header_bytes, ds64_bytes, padded, signature_bytes }
 import ./wav_format { Format }
 
+const wave64_signature = concat(["riff", [0x2e, 0x91, 0xcf, 0x11, 0xa5, 0xd6, 0x28, 0xdb]])
+
 // A stretch of the recording, in bytes.
 pub data Extent { start: Size, size: Size }
 
@@ -13,8 +15,11 @@ pub data FormatChunk { head: List<u8>, rest: Extent = Extent { start: 0, size: 0
 
 pub data Wav { format: Format, format_chunk: FormatChunk, audio: Extent }
 
-type Container = riff | rf64
+type Container = riff | rf64  // BW64 is RF64 under another name.
 data Chunk { name: Text, body: Extent }
+
+// The recording is an audio file, but neither a WAV nor raw samples.
+pub data OtherFormat { name: Text }
 
 pub type Damage =
   | no_chunk_at(Size)
@@ -46,7 +51,7 @@ pub fn Extent.end(self) -> Size { @start + @size }
 
 pub fn FormatChunk.size(self) -> Size { @head.size + @rest.size }
 
-// Returns none if the file doesn't begin as a WAV does.
+// Returns none if the file is raw.
 pub fn read_wav(input: io.File, file_bytes: Size) -> Wav? {
   claim if succeeds { (result is none) == (last read_signature returned none) }
 
@@ -148,7 +153,7 @@ spec fn is_only_format(format: (Format, FormatChunk)) -> Bool {
 
 fn read_signature(input: io.File, file_bytes: Size) -> Container? {
   claim never uses files except [read_bytes]
-  claim before read_bytes(_, at, size) { at == 0 and size == 12 }
+  claim before read_bytes(_, at, size) { at == 0 and size == min(file_bytes, 12) }
   claim if succeeds and file_bytes >= 12 {
     last read_bytes returned first
       and (result is some(:riff)) == (first[..4] == "RIFF" and first[8..] == "WAVE")
@@ -156,10 +161,21 @@ fn read_signature(input: io.File, file_bytes: Size) -> Container? {
         == ((first[..4] == "RF64" or first[..4] == "BW64") and first[8..] == "WAVE")
   }
 
-  if file_bytes < signature_bytes { return none }
-  signature = read_bytes(input, 0, signature_bytes)
-  if signature[8..] != "WAVE" { return none }
-  if signature[..4] == "RIFF" { :riff } else if signature[..4] == "RF64" { :rf64 } else { none }
+  signature = read_bytes(input, 0, min(file_bytes, signature_bytes))
+  if other_format(signature) is some(name) { fail OtherFormat { name } }
+  if signature.slice(8, 12) != "WAVE" or not is_wav_name(signature[..4]) { return none }
+  if signature[..4] == "RIFF" { :riff } else { :rf64 }
+}
+
+// A short file's signature has fewer than 12 bytes.
+fn other_format(signature: [u8]) -> Text? {
+  form = signature.slice(8, 12)
+  if signature.starts_with("FORM") and (form == "AIFF" or form == "AIFC") { return "AIFF" }
+  if signature.starts_with("RIFX") and form == "WAVE" { return "RIFX" }
+  if signature == wave64_signature { return "Wave64" }
+  if signature.starts_with("caff") { return "CAF" }
+  if signature.starts_with("fLaC") { return "FLAC" }
+  none
 }
 
 fn is_wav_name(name: [u8]) -> Bool { name == "RIFF" or name == "RF64" or name == "BW64" }

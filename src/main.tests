@@ -403,6 +403,38 @@ test "whenever a signal comes, it leaves one whole result and no draft" with sce
   })
 }
 
+// Runs a command, and sends it signals 0.3 s apart just before one of its file operations. Returns
+// its exit code, and whether it had begun to replace the earlier result if it got that far.
+fn run_with_signals(line: Str, operation: Int, signals: [unix.SignalKind]) -> (Int?, Bool?) {
+  earlier = read_file("out/takes.txt")
+  running = start_command(line)
+  sim.pause_at_file_operation(
+    operation,
+    2m,
+    () => running.wait_for_exit(5m),
+    _ => {
+      has_begun = read_file("out/takes.txt") != earlier
+      for signal in signals {
+        running.signal(signal)
+        sim.sleep(300ms)
+      }
+
+      has_begun
+    },
+  )
+}
+
+test "a second Ctrl-C, or a QUIT, doesn't stop a result from being replaced" with scenarios {
+  with_tool(() => {
+    expect run_command(command(5)).exit_code == 0
+    signals: List<unix.SignalKind> = each([:int, :int], [:quit])
+    operation = each(1..=100)
+    (_, has_begun) = run_with_signals("{command(3)} --wav", operation, signals)
+    if operation == 100 { expect has_begun is none }  // So no operation was left out.
+    if has_begun == true { expect holds_result(3, :wav) and not holds_draft() }
+  })
+}
+
 test "two runs into one folder take turns" with scenarios {
   with_tool(() => check_concurrent(command(3), command(5, each(AudioKind.all))))
 }

@@ -15,6 +15,9 @@ import ./wav_format { BadFormat, Format }
 import ./wav_reader { Damage, Extent, FormatChunk, OtherFormat, Wav }
 import ./wav_writer
 
+// A file only gets its final name while the signals to stop are ignored.
+claim before io.Folder.rename(_, _, _, _, _) inside sockets.ignore_signals { true }
+
 // A block of this size stays in a core's cache from its read to its write. Larger ones were no
 // faster, and half this size was a few percent slower.
 const default_block_bytes = 512 << 10

@@ -633,6 +633,33 @@ test "whenever a signal comes, a try leaves one whole list and no draft" with sc
   })
 }
 
+type Operation = Int where 1 <= it <= 100
+
+// No kind stands for a try.
+test "no signals that can be caught leave less than a whole result" (
+  drawn_signals: List<unix.SignalKind>,
+  operation: Operation,
+  old_kind: AudioKind,
+  kind: AudioKind?,
+) with scenarios {
+  // Ctrl-Z only suspends a run. The last hundred make it outlast its 30 seconds to stop.
+  caught = drawn_signals.filter(signal => signal.can_be_received and signal is not :tstp)
+  signals = caught + List.filled(each(0, 101), each(unix.SignalKind.term, :hup))
+  (old_line, line) = if kind is some(audio) {
+    (command(5, old_kind), command(3, audio))
+  } else {
+    ("{command(5)} --list-only", "{command(3)} --list-only")
+  }
+
+  with_tool(() => {
+    expect run_command(old_line).exit_code == 0
+    (_, has_begun) = run_with_signals(line, operation, signals)
+    is_old = if kind is none { holds_list_alone(5) } else { holds_result(5, old_kind) }
+    is_new = if kind is some(audio) { holds_result(3, audio) } else { holds_list_alone(3) }
+    expect (is_new and not holds_draft()) or (is_old and has_begun == false)
+  })
+}
+
 test "a try takes turns with another try, or with a full run" with scenarios {
   with_tool(() => {
     check_concurrent("{command(3)} --list-only", "{command(5)} {each("", "--list-only")}")

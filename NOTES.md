@@ -15,6 +15,7 @@
 9. A take list never stands beside audio that it doesn't describe.
 10. A try gives me exactly the take list and the counts that the full run will.
 11. A try never writes any audio, and never costs me a condensed file.
+12. Short of KILL, a crash or a failing disk, a run leaves me the whole earlier result or the whole new one.
 
 ## Other rules
 **Cutting**
@@ -45,10 +46,10 @@
 - The folder is created if it's missing, and an earlier result in it is replaced, whichever name its audio had, but not until both new files are safely on the disk. Runs into one folder take turns.
 - A recording that's one of the results or unfinished files, of either kind, is refused. A run fails with 1, and changes nothing, if either audio name is a symbolic link or a folder.
 - takes.txt marks a finished result, or a finished try if there's no audio beside it. A crash or a failing disk while the files are being replaced can leave no take list, old or new. The earlier result isn't put back.
-- Once a run has begun to replace the earlier result, a signal doesn't stop that. If it's signaled from then on, or can't print its counts, it keeps the whole result, and ends by the signal or with 3. That isn't a failure for rule 6.
+- Once a run or a try has begun to replace the earlier result, it ignores every signal that would end it and can be caught, until that's done. If it's signaled after that, or can't print its counts, it keeps the whole result, and ends by the signal or with 3. That isn't a failure for rule 6.
 - Unfinished files end in `.partial`. A failure, or INT, TERM or HUP, removes them. After any other signal, or if the system has no memory or file descriptors left for the workers, the next run does, whichever kind of audio it writes.
 - While it runs, the audio file may be longer than its final size by up to the minimum.
-- Reads and writes have no time limit, so a disk that stops answering holds up the run. After INT, TERM or HUP it has 30 seconds to stop, and then ends as if it had been killed.
+- Reads and writes have no time limit, so a disk that stops answering holds up the run. After an INT, TERM or HUP that it doesn't ignore, it has 30 seconds to stop. Then, or at a second INT, it ends as if it had been killed.
 
 **Trying with `--list-only`**
 - A try checks the options, the recording and the folder as a full run does, and saves its list in the same way. It fails with 1 if either audio name is anything but a regular file.

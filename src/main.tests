@@ -384,21 +384,26 @@ test "whenever a signal comes, it leaves one whole result and no draft" with sce
     signal: unix.SignalKind = each(:int, :term, :hup)
     operation = each(1..=100)
     running = start_command(command(3, kind))
-    (exit_code, sent) = sim.pause_at_file_operation(
+    (exit_code, came_early) = sim.pause_at_file_operation(
       operation,
       1m,
       () => running.wait_for_exit(1m),
-      _ => running.signal(signal),
+      _ => {
+        running.signal(signal)
+        holds_result(5, old_kind)
+          and read_file("out/takes.txt.partial") != model.take_list(session, 3)
+      },
     )
 
-    if operation == 100 { expect sent is none }  // So no operation was left out.
-    expect exit_code == if sent is none { 0 } else { Int(signal.exit_code()) }
+    if operation == 100 { expect came_early is none }  // So no operation was left out.
+    is_unheard = running.stderr().is_empty()
+    expect exit_code == if is_unheard { 0 } else { Int(signal.exit_code()) }
     expect not holds_draft()
     if running.stderr() == "condense: interrupted\n" {
       expect holds_result(5, old_kind)
     } else {
-      expect holds_result(3, kind)
-      expect sent is none or running.stderr().starts_with("condense: the result is saved")
+      expect holds_result(3, kind) and came_early != true
+      expect is_unheard or running.stderr().starts_with("condense: the result is saved")
     }
   })
 }

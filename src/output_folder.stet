@@ -3,6 +3,7 @@ import io
 import tasks
 import ./board { Stopped }
 import ./pass { Outputs }
+import ./signals
 
 pub table AudioKind | file: Str       | draft: Str {
   raw               | "condensed.raw" | "condensed.raw.partial"
@@ -118,7 +119,7 @@ fn fill_and_publish<T: Owned, E>(
   folder: io.Folder,
   kind: AudioKind,
   fill: fn(Outputs) -> T fails E | io.Error,
-) -> T fails E | io.Error {
+) -> T fails E | io.Error | Stopped {
   drafts = Outputs {
     audio: folder.create_new(kind.draft, replacing: replaced_audio(folder, kind)),
     takes: folder.create_new(takes_draft, replacing: takes_name),
@@ -130,10 +131,13 @@ fn fill_and_publish<T: Owned, E>(
   sync_and_close(takes)
   folder.sync()  // Syncing a file doesn't save its name.
 
-  folder.remove(takes_name)
-  folder.remove(kind.other().file)
-  folder.rename(kind.draft, kind.file)
-  publish_takes(folder)
+  signals.ignore_during(() => {
+    folder.remove(takes_name)
+    folder.remove(kind.other().file)
+    folder.rename(kind.draft, kind.file)
+    publish_takes(folder)
+  })
+
   filled
 }
 
@@ -153,8 +157,11 @@ fn fill_and_publish_list<T: Owned, E>(
 
   sync_and_close(take drafts.takes)
   folder.sync()
-  folder.remove(takes_name)
-  publish_takes(folder)
+  signals.ignore_during(() => {
+    folder.remove(takes_name)
+    publish_takes(folder)
+  })
+
   filled
 }
 

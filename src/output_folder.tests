@@ -1,7 +1,8 @@
 import file_details
+import sockets { FakeSignals }
 import system { FakeDisk }
 
-with Fs, Disk, FileInfo, FileControl = FakeDisk.new()
+with Fs, Disk, FileInfo, FileControl = FakeDisk.new(), Signals = FakeSignals.new()
 
 // Saves a result whose files both say which run made them, and calls `then` once they're written.
 fn save_run(label: Str, kind: AudioKind?, then: fn()) {

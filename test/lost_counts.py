@@ -1,6 +1,7 @@
 #!/usr/bin/env python3
 """A run that can't print its counts keeps its result, says so, and can still be stopped."""
 import contextlib
+import fcntl
 import os
 import signal
 import subprocess
@@ -50,6 +51,9 @@ def check_signal_while_nobody_reads():
     while not Path("unread/takes.txt").exists():
         assert child.poll() is None
         time.sleep(0.02)
+
+    # It ignores signals until the save is over, and then it unlocks the folder.
+    fcntl.flock(os.open("unread", os.O_RDONLY), fcntl.LOCK_EX)
     time.sleep(0.5)  # This lets it reach the print. An earlier signal has the same ending.
     child.terminate()
     check_ending(child, "unread", -signal.SIGTERM)

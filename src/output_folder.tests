@@ -4,6 +4,9 @@ import system { FakeDisk }
 
 with Fs, Disk, FileInfo, FileControl = FakeDisk.new(), Signals = FakeSignals.new()
 
+// A save makes fewer calls than this once its drafts are written.
+const most_calls = 100
+
 // Saves a result whose files both say which run made them, and calls `then` once they're written.
 fn save_run(label: Str, kind: AudioKind?, then: fn()) {
   if not io.exists("tape") { io.save("tape", [1, 2]) }
@@ -75,22 +78,33 @@ test "after a power cut, the earlier result is whole or both new files are" {
   }
 }
 
-test "whichever change fails, no draft is left, and nor is a new take list" {
-  (old_kind, kind) = after_old_run()
-  changes = each(0..=14)
+// Once the drafts are written, it lets that many calls work and fails the next.
+fn is_saved_despite_failure(kind: AudioKind?, calls: Int) -> Bool {
   var is_saved = true
-  save_run("new", kind, () => Disk.failing_changes = [changes]) catch _ { is_saved = false }
-  if changes == 14 { expect is_saved }  // So no change was left out.
+  save_run("new", kind, () => Disk.failing_calls = [calls]) catch _ { is_saved = false }
+  if calls == most_calls { expect not Disk.failing_calls.is_empty() }  // So no call was left out.
+  Disk.failing_calls = []
+  is_saved
+}
 
-  if is_saved {
+test "whichever call fails, one whole result is left and nothing else" {
+  (old_kind, kind) = after_old_run()
+  if is_saved_despite_failure(kind, each(0..=most_calls)) {
     expect holds_only("new", kind)
   } else {
-    left = io.list_names("out")
     expect holds_only("old", old_kind)
-      or left == [old_kind.file]
-      or left == [kind.file]
-      or (left.is_empty() and kind != old_kind)
   }
+}
+
+test "if any earlier file is locked during the pass, it's named and they all stay" {
+  (old_kind, kind) = after_old_run()
+  io.save("out/{old_kind.other().file}", "moved in")
+  before = io.list("out")
+  locked = "out/{each("condensed.raw", "condensed.wav", "takes.txt")}"
+  var failure: io.Error? = none
+  save_run("new", kind, () => Disk.denied = [locked]) catch io.Error(e) { failure = e }
+  Disk.denied = []
+  expect io.list("out") == before and failure == io.Error { path: locked, reason: :denied }
 }
 
 test "a recording that's linked into the folder is never changed" {
@@ -192,16 +206,8 @@ test "after a power cut, the earlier list is whole or the new one is" {
   }
 }
 
-test "whichever change fails, a list alone leaves no draft and no new list" {
+test "whichever call fails, one whole list is left and nothing else" {
   save_run("old", none, () => {})
-  changes = each(0..=8)
-  var is_saved = true
-  save_run("new", none, () => Disk.failing_changes = [changes]) catch _ { is_saved = false }
-  if changes == 8 { expect is_saved }  // So no change was left out.
-
-  if is_saved {
-    expect holds_only_list("new")
-  } else {
-    expect holds_only_list("old") or io.list_names("out").is_empty()
-  }
+  is_saved = is_saved_despite_failure(none, each(0..=most_calls))
+  expect holds_only_list(if is_saved { "new" } else { "old" })
 }

@@ -31,5 +31,12 @@ def check_locked(flag, locked, named, old_options, options):
     assert (run.returncode, run.stderr) == (1, f'condense: "{named}": access is denied\n'), run
 
 
-for options in [[], ["--wav"]]:
-    check_locked("i", "out/condensed.raw", "out/condensed.raw", [], options)
+# With +a, a file can only be added to. A folder takes new files, and lets none be removed.
+for flag in "ia":
+    for old_options, audio in [([], "out/condensed.raw"), (["--wav"], "out/condensed.wav")]:
+        for options in [[], ["--wav"]]:
+            check_locked(flag, audio, audio, old_options, options)
+            check_locked(flag, "out/takes.txt", "out/takes.txt", old_options, options)
+            check_locked(flag, "out", "out/takes.txt", old_options, options)
+    for locked in ["out/takes.txt", "out"]:
+        check_locked(flag, locked, "out/takes.txt", ["--list-only"], ["--list-only"])

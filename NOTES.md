@@ -45,7 +45,9 @@
 **Saving**
 - The folder is created if it's missing, and an earlier result in it is replaced, whichever name its audio had, but not until both new files are safely on the disk. Runs into one folder take turns.
 - A recording that's one of the results or unfinished files, of either kind, is refused. A run fails with 1, and changes nothing, if either audio name is a symbolic link or a folder.
-- takes.txt marks a finished result, or a finished try if there's no audio beside it. A crash or a failing disk while the files are being replaced can leave no take list, old or new. The earlier result isn't put back.
+- takes.txt marks a finished result, or a finished try if there's no audio beside it. KILL, a crash or a failing disk while the files are being replaced can leave no take list, old or new.
+- The earlier files are renamed to end in `.old.partial`, and are deleted once the new result is whole. If any step before that fails, as for a file that may not be replaced, they're put back, and the run names that file and exits with 1.
+- If they can't be put back, or deleted afterward, the run says so and leaves them. They count as unfinished files, so the next run or try clears them away.
 - Once a run or a try has begun to replace the earlier result, it ignores every signal that would end it and can be caught, until that's done. If it's signaled after that, or can't print its counts, it keeps the whole result, and ends by the signal or with 3. That isn't a failure for rule 6.
 - Unfinished files end in `.partial`. A failure, or INT, TERM or HUP, removes them. After any other signal, or if the system has no memory or file descriptors left for the workers, the next run does, whichever kind of audio it writes.
 - While it runs, the audio file may be longer than its final size by up to the minimum.

@@ -11,6 +11,7 @@ import ./wav_model {
 }
 
 const session = drawn("....##..#...###.....#.")
+const most_operations = 140  // A run on the session makes fewer file operations than this.
 const stereo = plain_format(1, 16, 2, 1000)
 
 // At this rate a frame lasts a millisecond.
@@ -36,9 +37,10 @@ fn holds_result(minimum: Int, kind: AudioKind = :raw) -> Bool {
 }
 
 fn holds_draft() -> Bool {
-  ["condensed.raw", "condensed.wav", "takes.txt"].any(
-    name => read_file_bytes("out/{name}.partial") is not none
-  )
+  ["condensed.raw", "condensed.wav", "takes.txt"].any(name => {
+    read_file_bytes("out/{name}.partial") is not none
+      or read_file_bytes("out/{name}.old.partial") is not none
+  })
 }
 
 fn refused(exit_code: u8, message: Str) -> CommandResult {
@@ -351,7 +353,8 @@ test "a device isn't taken for an empty recording" with scenarios {
 
 test "the recording is never replaced" with scenarios {
   with_tool(() => {
-    name = "out/{each("condensed.raw", "condensed.wav", "takes.txt")}{each("", ".partial")}"
+    ending = each("", ".partial", ".old.partial")
+    name = "out/{each("condensed.raw", "condensed.wav", "takes.txt")}{ending}"
     write_file(name, "tape")
     expect run_command("{name} out {each("", "--wav")}")
       == refused(2, "the results would replace the recording")
@@ -382,7 +385,7 @@ test "whenever a signal comes, it leaves one whole result and no draft" with sce
     (old_kind, kind) = (each(AudioKind.all), each(AudioKind.all))
     expect run_command(command(5, old_kind)).exit_code == 0
     signal: unix.SignalKind = each(:int, :term, :hup)
-    operation = each(1..=100)
+    operation = each(1..=most_operations)
     running = start_command(command(3, kind))
     (exit_code, came_early) = sim.pause_at_file_operation(
       operation,
@@ -395,7 +398,7 @@ test "whenever a signal comes, it leaves one whole result and no draft" with sce
       },
     )
 
-    if operation == 100 { expect came_early is none }  // So no operation was left out.
+    if operation == most_operations { expect came_early is none }  // So no operation was left out.
     is_unheard = running.stderr().is_empty()
     expect exit_code == if is_unheard { 0 } else { Int(signal.exit_code()) }
     expect not holds_draft()
@@ -433,9 +436,9 @@ test "a second Ctrl-C, or a QUIT, doesn't stop a result from being replaced" wit
   with_tool(() => {
     expect run_command(command(5)).exit_code == 0
     signals: List<unix.SignalKind> = each([:int, :int], [:quit])
-    operation = each(1..=100)
+    operation = each(1..=most_operations)
     (_, has_begun) = run_with_signals("{command(3)} --wav", operation, signals)
-    if operation == 100 { expect has_begun is none }  // So no operation was left out.
+    if operation == most_operations { expect has_begun is none }  // So no operation was left out.
     if has_begun == true { expect holds_result(3, :wav) and not holds_draft() }
   })
 }
@@ -448,7 +451,7 @@ test "a recording that's rewritten during the run isn't mixed with the old one" 
   with_tool(() => {
     // The second is as long as the session, so only its modification time gives it away.
     other = drawn(each("##.....###.#.....####....##", "##.....###.#.....####."))
-    operation = each(1..=100)
+    operation = each(1..=most_operations)
     (outcome, rewrite) = sim.pause_at_file_operation(
       operation,
       1m,
@@ -456,7 +459,7 @@ test "a recording that's rewritten during the run isn't mixed with the old one" 
       _ => write_file("tape", model.recording(other)),
     )
 
-    if operation == 100 { expect rewrite is none }  // So no operation was left out.
+    if operation == most_operations { expect rewrite is none }  // So no operation was left out.
     if outcome.exit_code == 0 {
       expect holds_result(3) or read_file_bytes("out/condensed.raw") == model.condensed(other, 3)
     } else {
@@ -473,7 +476,7 @@ test "a WAV that's rewritten during the run isn't mixed with the old one" with s
     // Its chunks are where the reel's are, so it's never taken for a damaged file.
     (format, other) = (plain_format(1, 32, 1, 1000), model.recording(drawn("#".repeat(22))))
     rewritten = riff_file([chunk("fmt ", format), chunk("data", other), chunk("note", "loud!")])
-    operation = each(1..=100)
+    operation = each(1..=most_operations)
     (outcome, rewrite) = sim.pause_at_file_operation(
       operation,
       1m,
@@ -481,7 +484,7 @@ test "a WAV that's rewritten during the run isn't mixed with the old one" with s
       _ => write_file("reel", rewritten),
     )
 
-    if operation == 100 { expect rewrite is none }  // So no operation was left out.
+    if operation == most_operations { expect rewrite is none }  // So no operation was left out.
     saved = read_file_bytes("out/condensed.wav")
     if outcome.exit_code == 0 {
       expect holds_result(3, :wav) or saved == wav_model.condensed(format, other, [(0, 0, 22)])
@@ -623,7 +626,7 @@ test "whatever fails, a try leaves a result whole" with scenarios {
 test "whenever a signal comes, a try leaves one whole list and no draft" with scenarios {
   with_tool(() => {
     expect run_command("{command(5)} --list-only").exit_code == 0
-    operation = each(1..=60)
+    operation = each(1..=most_operations)
     running = start_command("{command(3)} --list-only")
     (_, sent) = sim.pause_at_file_operation(
       operation,
@@ -632,13 +635,13 @@ test "whenever a signal comes, a try leaves one whole list and no draft" with sc
       _ => running.signal(:term),
     )
 
-    if operation == 60 { expect sent is none }  // So no operation was left out.
+    if operation == most_operations { expect sent is none }  // So no operation was left out.
     expect not holds_draft()
     expect holds_list_alone(if running.stderr() == "condense: interrupted\n" { 5 } else { 3 })
   })
 }
 
-type Operation = Int where 1 <= it <= 100
+type Operation = Int where 1 <= it <= most_operations
 
 // No kind stands for a try.
 test "no signals that can be caught leave less than a whole result" (

@@ -5,15 +5,18 @@ import ./board { Stopped }
 import ./pass { Outputs }
 import ./signals
 
-pub table AudioKind | file: Str       | draft: Str {
-  raw               | "condensed.raw" | "condensed.raw.partial"
-  wav               | "condensed.wav" | "condensed.wav.partial"
+// An earlier file has its `aside` name while a new result is being put in its place.
+pub table AudioKind | file: Str       | draft: Str              | aside: Str {
+  raw               | "condensed.raw" | "condensed.raw.partial" | "condensed.raw.old.partial"
+  wav               | "condensed.wav" | "condensed.wav.partial" | "condensed.wav.old.partial"
 }
 
 const takes_name = "takes.txt"
 const takes_draft = "takes.txt.partial"
+const takes_aside = "takes.txt.old.partial"
 const result_names = [AudioKind.raw.file, AudioKind.wav.file, takes_name]
 const draft_names = [AudioKind.raw.draft, AudioKind.wav.draft, takes_draft]
+const aside_names = [AudioKind.raw.aside, AudioKind.wav.aside, takes_aside]
 
 const compare_bytes = 64 << 10
 
@@ -42,29 +45,36 @@ pub fn save<T: Owned, E>(
   }
 
   claim before io.Folder.create_new(_, name) { is_draft(name) }
+
+  // The earlier result is deleted only once the new one is whole. Until then, all that's deleted is
+  // what this run has made, or what another left unfinished.
   claim before io.Folder.remove(_, name, _) {
     is_draft(name)
-      or (name == takes_name and io.Folder.sync(path: "") returned _)
-      or (kind is some(audio) and name == audio.other().file and is_removed(takes_name))
+      or (is_aside(name) and (io.Folder.rename never called or was_moved(takes_draft, takes_name)))
+      or (name == takes_name and is_cleared(kind))
+      or (kind is some(audio) and name == audio.file and is_cleared(kind))
   }
 
   // The take list goes first and comes back last, since it marks the result as finished.
   claim before io.Folder.rename(_, from, to, _, _) {
-    is_removed(takes_name)
-      and if kind is some(audio) {
-        is_removed(audio.other().file)
-          and if to == takes_name {
-            from == takes_draft and is_in_place(audio.draft, audio.file)
-          } else {
-            from == audio.draft and to == audio.file
-          }
+    io.Folder.sync(path: "") returned _
+      and if to == takes_aside {
+        from == takes_name
+      } else if is_aside(from) {
+        is_next_to_put_back(kind, from, to)
+      } else if to == takes_name {
+        from == takes_draft
+          and is_cleared(kind)
+          and if kind is some(audio) { was_moved(audio.draft, audio.file) }
+      } else if is_audio(from) {
+        is_vacated(takes_name, takes_aside) and is_aside_name_of(from, to)
       } else {
-        from == takes_draft and to == takes_name
+        kind is some(audio) and from == audio.draft and to == audio.file and is_cleared(kind)
       }
   }
 
   claim if succeeds {
-    is_in_place(takes_draft, takes_name) or (kind is none and matches_saved_list returned true)
+    was_moved(takes_draft, takes_name) or (kind is none and matches_saved_list returned true)
   }
 
   // A list alone never creates, replaces or removes audio.
@@ -77,10 +87,10 @@ pub fn save<T: Owned, E>(
 
   // Nor does it touch the saved list, unless it has seen that there's no audio to describe.
   claim before io.Folder.remove(_, name, _) {
-    kind is not none
-      or name != takes_name
-      or (is_absent("condensed.raw") and is_absent("condensed.wav"))
+    kind is not none or name != takes_name or has_seen_no_audio()
   }
+
+  claim before io.Folder.rename(_, _, _, _, _) { kind is not none or has_seen_no_audio() }
 
   // It has no other way to read or change a file.
   claim never uses files except [
@@ -99,11 +109,13 @@ pub fn save<T: Owned, E>(
 
   folder = io.Folder.open_or_create(path)
   _lock = folder.lock()
-  for name in result_names[..] + draft_names {
+  for name in result_names[..] + draft_names + aside_names {
     if folder.stat(name) is some(found) and found.is_same_file(input) { fail WouldReplaceInput {} }
   }
 
-  remove_drafts(folder)  // A run that was killed leaves them behind.
+  // A run that was killed leaves these behind.
+  remove_drafts(folder)
+  remove_set_aside(folder)
   {
     match kind {
       some(audio) => fill_and_publish(folder, audio, fill)
@@ -131,13 +143,7 @@ fn fill_and_publish<T: Owned, E>(
   sync_and_close(takes)
   folder.sync()  // Syncing a file doesn't save its name.
 
-  signals.ignore_during(() => {
-    folder.remove(takes_name)
-    folder.remove(kind.other().file)
-    folder.rename(kind.draft, kind.file)
-    publish_takes(folder)
-  })
-
+  signals.ignore_during(() => replace_result(folder, kind))
   filled
 }
 
@@ -157,21 +163,61 @@ fn fill_and_publish_list<T: Owned, E>(
 
   sync_and_close(take drafts.takes)
   folder.sync()
-  signals.ignore_during(() => {
-    folder.remove(takes_name)
-    publish_takes(folder)
-  })
-
+  signals.ignore_during(() => replace_result(folder, none))
   filled
 }
 
-fn publish_takes(folder: io.Folder) {
-  folder.rename(takes_draft, takes_name) catch failure {
-    // The name may have changed though it couldn't be synced, and a failed run mustn't look
-    // finished.
-    clean_up(() => folder.remove(takes_name))
+// Any of the earlier files may turn out to be locked. So they're only renamed, which can be undone,
+// until the new result is whole.
+fn replace_result(folder: io.Folder, kind: AudioKind?) {
+  set_aside(folder, kind) catch failure {
+    undo(() => put_back(folder, kind))
     fail failure
   }
+
+  {
+    if kind is some(audio) { folder.rename(audio.draft, audio.file) }
+    folder.rename(takes_draft, takes_name)
+  } catch failure {
+    // A name may have changed though it couldn't be synced.
+    undo(() => {
+      folder.remove(takes_name)
+      if kind is some(audio) { folder.remove(audio.file) }
+      put_back(folder, kind)
+    })
+
+    fail failure
+  }
+
+  // The result is finished, so the run mustn't fail now. It gets a second go at clearing up.
+  discard_earlier(folder) catch _ { clean_up(() => discard_earlier(folder)) }
+}
+
+fn set_aside(folder: io.Folder, kind: AudioKind?) {
+  move_if_there(folder, takes_name, takes_aside)
+  if kind is none { return }
+  move_if_there(folder, AudioKind.raw.file, AudioKind.raw.aside)
+  move_if_there(folder, AudioKind.wav.file, AudioKind.wav.aside)
+}
+
+fn put_back(folder: io.Folder, kind: AudioKind?) {
+  if kind is not none {
+    move_if_there(folder, AudioKind.raw.aside, AudioKind.raw.file)
+    move_if_there(folder, AudioKind.wav.aside, AudioKind.wav.file)
+  }
+
+  move_if_there(folder, takes_aside, takes_name)
+}
+
+fn discard_earlier(folder: io.Folder) {
+  remove_set_aside(folder)
+  folder.sync()
+}
+
+fn move_if_there(folder: io.Folder, from: Str, to: Str) {
+  claim if succeeds { is_absent(from) or was_moved(from, to) }
+
+  if folder.stat(from) is not none { folder.rename(from, to) }
 }
 
 // Anything but a file under this name stops a run, as it does one that saves audio.
@@ -219,9 +265,50 @@ spec fn is_draft(name: Str) -> Bool {
 
 spec fn is_audio(name: Str) -> Bool { name == "condensed.raw" or name == "condensed.wav" }
 
+spec fn is_aside(name: Str) -> Bool {
+  name == AudioKind.raw.aside or name == AudioKind.wav.aside or name == takes_aside
+}
+
+spec fn is_aside_name_of(file: Str, aside: Str) -> Bool {
+  (file == AudioKind.raw.file and aside == AudioKind.raw.aside)
+    or (file == AudioKind.wav.file and aside == AudioKind.wav.aside)
+}
+
 spec fn is_absent(name: Str) -> Bool { io.Folder.stat(path: name) returned none }
 
+spec fn has_seen_no_audio() -> Bool { is_absent("condensed.raw") and is_absent("condensed.wav") }
+
 spec fn is_removed(name: Str) -> Bool { io.Folder.remove(path: name, durable: true) returned _ }
+
+spec fn is_vacated(old_name: Str, name: Str) -> Bool {
+  move_if_there(from: old_name, to: name) returned _
+}
+
+// Says whether all that this kind of save replaces is out of the way.
+spec fn is_cleared(kind: AudioKind?) -> Bool {
+  is_vacated(takes_name, takes_aside)
+    and if kind is not none {
+      is_vacated(AudioKind.raw.file, AudioKind.raw.aside)
+        and is_vacated(AudioKind.wav.file, AudioKind.wav.aside)
+    }
+}
+
+// The new files have to be gone first, and the earlier list has to follow its audio.
+spec fn is_next_to_put_back(kind: AudioKind?, from: Str, to: Str) -> Bool {
+  (io.Folder.rename(from: takes_draft) never called or is_removed(takes_name))
+    and (if kind is some(audio) {
+      io.Folder.rename(from: audio.draft) never called or is_removed(audio.file)
+    })
+    and if from == takes_aside {
+      to == takes_name
+        and if kind is not none {
+          is_vacated(AudioKind.raw.aside, AudioKind.raw.file)
+            and is_vacated(AudioKind.wav.aside, AudioKind.wav.file)
+        }
+    } else {
+      is_aside_name_of(to, from)
+    }
+}
 
 spec fn is_synced(draft: Str) -> Bool {
   any io.Folder.create_new(_, name) returned created {
@@ -229,8 +316,8 @@ spec fn is_synced(draft: Str) -> Bool {
   }
 }
 
-spec fn is_in_place(draft: Str, name: Str) -> Bool {
-  io.Folder.rename(from: draft, to: name, durable: true) returned _
+spec fn was_moved(old_name: Str, name: Str) -> Bool {
+  io.Folder.rename(from: old_name, to: name, durable: true) returned _
 }
 
 fn sync_and_close(take file: io.File) {
@@ -240,6 +327,16 @@ fn sync_and_close(take file: io.File) {
 
 fn remove_drafts(folder: io.Folder) {
   for name in draft_names { folder.remove(name, durable: false) }
+}
+
+fn remove_set_aside(folder: io.Folder) {
+  for name in aside_names { folder.remove(name, durable: false) }
+}
+
+fn undo(restore: fn() fails io.Error) {
+  restore() catch e {
+    Log.line("condense: the earlier result may be left in .old.partial files: {e}")
+  }
 }
 
 fn clean_up(remove: fn() fails io.Error) {

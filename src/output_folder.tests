@@ -35,10 +35,20 @@ fn holds_only(label: Str, kind: AudioKind) -> Bool {
   holds(label, kind) and io.list_names("out").size == 2
 }
 
+fn leave_unfinished_files() {
+  for name in ["condensed.raw", "condensed.wav", "takes.txt"] {
+    for ending in [".partial", ".old.partial"] { io.save("out/{name}{ending}", "x") }
+  }
+}
+
+fn has_power() -> Bool {
+  io.exists("tape") catch _ { false }
+}
+
 test "a run replaces the earlier result, keeps its permissions, and clears away every draft" {
   (old_kind, kind) = after_old_run()
   file_details.chmod("out/{old_kind.file}", 0o600)
-  for name in ["condensed.raw", "condensed.wav", "takes.txt"] { io.save("out/{name}.partial", "x") }
+  leave_unfinished_files()
   save_run("new", kind, () => {})
   expect holds_only("new", kind)
   expect file_details.metadata("out/{kind.file}", follow: false)?.mode == 0o600
@@ -61,14 +71,15 @@ test "if either draft can't be synced, the earlier result is left whole" {
 
 test "after a power cut, the earlier result is whole or both new files are" {
   (old_kind, kind) = after_old_run()
-  changes = each(0..=14)
+  changes = each(0..=22)
   var is_saved = true
   save_run("new", kind, () => Disk.power_loss_after = changes) catch _ { is_saved = false }
-  if changes == 14 { expect is_saved }  // So no change was left out.
+  has_ended = has_power()
+  if changes == 22 { expect is_saved and has_ended }  // So no change was left out.
   Disk.restart(each(0..10))
 
   if is_saved {
-    expect holds_only("new", kind)
+    expect if has_ended { holds_only("new", kind) } else { holds("new", kind) }
   } else if io.exists("out/{takes_name}") {
     expect holds("old", old_kind) or holds("new", kind)
   } else {
@@ -96,6 +107,22 @@ test "whichever call fails, one whole result is left and nothing else" {
   }
 }
 
+test "if undoing a save fails too, no earlier file is lost, and no list misleads" {
+  (old_kind, kind) = after_old_run()
+  var is_saved = true
+  changes = [each(0..=16), each(0..=12)]
+  save_run("new", kind, () => Disk.failing_changes = changes) catch _ { is_saved = false }
+  Disk.failing_changes = []
+  if is_saved {
+    expect holds("new", kind)
+  } else {
+    expect not io.exists("out/takes.txt") or holds("old", old_kind) or holds("new", kind)
+    for earlier in ["old audio", "old takes"] {
+      expect io.list_names("out").any(name => io.read_text("out/{name}") == earlier)
+    }
+  }
+}
+
 test "if any earlier file is locked during the pass, it's named and they all stay" {
   (old_kind, kind) = after_old_run()
   io.save("out/{old_kind.other().file}", "moved in")
@@ -109,7 +136,7 @@ test "if any earlier file is locked during the pass, it's named and they all sta
 
 test "a recording that's linked into the folder is never changed" {
   (_, kind) = after_old_run()
-  name = each("condensed.raw", "condensed.wav", "takes.txt") + each("", ".partial")
+  name = each("condensed.raw", "condensed.wav", "takes.txt") + each("", ".partial", ".old.partial")
   link: Path = "out/{name}"
   io.remove(link)
   is_hard = each(true, false)
@@ -138,7 +165,7 @@ fn holds_only_list(label: Str) -> Bool {
 test "a list alone replaces an earlier one, keeps its permissions, and clears away every draft" {
   save_run("old", none, () => {})
   file_details.chmod("out/takes.txt", 0o600)
-  for name in ["condensed.raw", "condensed.wav", "takes.txt"] { io.save("out/{name}.partial", "x") }
+  leave_unfinished_files()
   save_run("new", none, () => {
     expect io.list_names("out") == ["takes.txt", "takes.txt.partial"]
   })
@@ -191,13 +218,15 @@ test "a folder or a link under a result's name stops a list alone, as it does a 
 
 test "after a power cut, the earlier list is whole or the new one is" {
   save_run("old", none, () => {})
-  changes = each(0..=8)
+  changes = each(0..=14)
   var is_saved = true
   save_run("new", none, () => Disk.power_loss_after = changes) catch _ { is_saved = false }
-  if changes == 8 { expect is_saved }  // So no change was left out.
+  has_ended = has_power()
+  if changes == 14 { expect is_saved and has_ended }  // So no change was left out.
   Disk.restart(each(0..10))
 
   if is_saved {
+    if not has_ended { io.remove("out/{takes_aside}") }
     expect holds_only_list("new")
   } else if io.exists("out/{takes_name}") {
     expect io.read_text("out/{takes_name}") is "old takes" | "new takes"

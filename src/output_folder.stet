@@ -1,6 +1,7 @@
 // Saves the two results so that a take list only ever stands beside the audio that it describes.
 import io
 import tasks
+import unix { FileControl }
 import ./board { Stopped }
 import ./pass { Outputs }
 import ./signals
@@ -101,6 +102,7 @@ pub fn save<T: Owned, E>(
     io.Folder.create_new,
     io.Folder.sync,
     io.Folder.remove,
+    FileControl.remove_folder_in,
     io.Folder.rename,
     io.File.sync,
     io.File.close,
@@ -132,6 +134,7 @@ fn fill_and_publish<T: Owned, E>(
   kind: AudioKind,
   fill: fn(Outputs) -> T fails E | io.Error,
 ) -> T fails E | io.Error | Stopped {
+  for name in [takes_name, AudioKind.raw.file, AudioKind.wav.file] { check_removable(folder, name) }
   drafts = Outputs {
     audio: folder.create_new(kind.draft, replacing: replaced_audio(folder, kind)),
     takes: folder.create_new(takes_draft, replacing: takes_name),
@@ -153,6 +156,7 @@ fn fill_and_publish_list<T: Owned, E>(
   fill: fn(Outputs) -> T fails E | io.Error,
 ) -> T fails E | io.Error | WouldMisdescribeAudio | Stopped {
   (has_raw, has_wav) = (has_audio(folder, :raw), has_audio(folder, :wav))
+  if not (has_raw or has_wav) { check_removable(folder, takes_name) }
   drafts = Outputs { audio: none, takes: folder.create_new(takes_draft, replacing: takes_name) }
   filled = fill(drafts)
   if has_raw or has_wav {
@@ -218,6 +222,18 @@ fn move_if_there(folder: io.Folder, from: Str, to: Str) {
   claim if succeeds { is_absent(from) or was_moved(from, to) }
 
   if folder.stat(from) is not none { folder.rename(from, to) }
+}
+
+// Fails if the system already denies this file's removal. In a folder that lets nothing be removed,
+// any later would be too late to clear the drafts away.
+//
+// This asks to remove the file as a folder, which can't succeed. Linux checks the right to remove a
+// name before it checks its kind. `Folder.remove_folder_if_empty` would hide the denial.
+fn check_removable(folder: io.Folder, name: Str) {
+  if folder.stat(name)?.kind != :file { return }
+  if FileControl.remove_folder_in(folder.handle, name) is :failed(:denied) {
+    fail folder.error(name, :denied)
+  }
 }
 
 // Anything but a file under this name stops a run, as it does one that saves audio.

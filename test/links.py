@@ -26,6 +26,11 @@ def condense(links, recording, *options):
 ROUTES = [
     ({"reel7": "../archive/reel7"}, "reel7"),
     ({"archive": "../archive"}, "archive/reel7"),
+    ({"reel7": Path("archive/reel7").resolve()}, "reel7"),
+    ({"reels/7": "../../archive/reel7"}, "reels/7"),
+    ({"latest": "reel7", "reel7": "archive/reel7", "archive": "../archive"}, "latest"),
+    ({"up": ".."}, "up/archive/reel7"),
+    ({"archive": "../archive"}, "archive/../archive/reel7"),
 ]
 
 for options in [[], ["--wav"], ["--list-only"]]:
@@ -34,3 +39,24 @@ for options in [[], ["--wav"], ["--list-only"]]:
     for links, recording in ROUTES:
         linked = condense(links, recording, *options)
         assert linked == usual, (links, linked)
+
+    # Nothing is written through a link.
+    for name in RESULTS:
+        code, _, _, results = condense({name: "../archive/reel7"}, name, *options)
+        assert (code, results) == (1, {name: b"loud"}), (name, code, results)
+        planted = {name + ".partial": "../archive/reel7"}
+        assert condense(planted, "../archive/reel7", *options) == usual, name
+
+assert os.listdir("archive") == ["reel7"] and Path("archive/reel7").read_bytes() == b"loud"
+
+# A link to one of the run's own results is refused, even if it goes by way of another folder.
+subprocess.run([PROGRAM, "archive/reel7", "out"], check=True, capture_output=True)
+Path("out/near").symlink_to("condensed.raw")
+Path("out/far").symlink_to("../back")
+Path("back").symlink_to("out/takes.txt")
+for recording in ["out/near", "out/far", "back"]:
+    for options in [[], ["--wav"], ["--list-only"]]:
+        command = [PROGRAM, recording, "out", "-c", "1", *options]
+        run = subprocess.run(command, capture_output=True, text=True)
+        assert run.stderr == "condense: the results would replace the recording\n", run
+        assert run.returncode == 2

@@ -27,6 +27,7 @@
 **Reading**
 - A recording that begins with `RIFF`, `RF64` or `BW64`, any four bytes, and `WAVE` is a WAV, whatever its name. BW64 is read exactly as RF64 is.
 - A recording is refused as one of the other formats in README.md even if the signature is all that it holds.
+- The recording may be reached through any links, even ones in the output folder. No other file is read, but for the take lists in that folder.
 - A raw recording that ends in a partial frame is refused, since its format was probably named wrongly.
 - A WAV's `fmt ` chunk, plain or extensible, gives its format. It's refused if its samples aren't integers of 16, 24 or 32 bits or 32-bit floats, or if `-e`, `-c` or `-r` disagrees with it.
 - An extensible format's samples are read at their stored width, so 24 valid bits in 32 are `s32`. It's refused if it has more valid bits than that.
@@ -44,7 +45,7 @@
 
 **Saving**
 - The folder is created if it's missing, and an earlier result in it is replaced, whichever name its audio had, but not until both new files are safely on the disk. Runs into one folder take turns.
-- A recording that's one of the results or unfinished files, of either kind, is refused. A run fails with 1, and changes nothing, if either audio name is a symbolic link or a folder.
+- A recording that's one of the results or unfinished files, of either kind, is refused, even through a link. A run fails with 1, and changes nothing, if either audio name is a symbolic link or a folder.
 - takes.txt marks a finished result, or a finished try if there's no audio beside it. KILL, a crash or a failing disk while the files are being replaced can leave no take list, old or new.
 - The earlier files are renamed to end in `.old.partial`, and are deleted once the new result is whole. If any step before that fails, as for a file that may not be replaced, they're put back, and the run names that file and exits with 1.
 - If they can't be put back, or deleted afterward, the run says so and leaves them. They count as unfinished files, so the next run or try clears them away.

@@ -2,5 +2,7 @@ stet 55 sha384:26ddffcae810c9e652173bd82c143449b901fbec22662ef3d37be99e9c436ea6b
 
 // All that this program may access. If its code needs more, stet check says what to add.
 limits src/main.stet
-  may read $1
+  // A link in $2 may lead to the recording, and nothing narrower lets it be followed. The claims on
+  // `condense` and `save` say which files are opened.
+  may read anything
   may edit $2

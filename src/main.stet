@@ -138,6 +138,10 @@ fn condense(options: Options) -> Text {
   ]
   claim pass.run.calls.size <= 1
 
+  // The limits let it read anything, but it only opens the recording and the folder.
+  claim before io.open(path) { identical(path, options.recording.path()) }
+  claim before output_folder.save(path, _, _, _) { identical(path, options.folder.path()) }
+
   // A pass is given just a WAV's audio, in the WAV's format, or else the whole of a raw file.
   claim before pass.run(job, _, _) {
     (start, size) = (job.bytes_before, job.frames * job.rule.frame_bytes)

@@ -93,6 +93,10 @@ pub fn save<T: Owned, E>(
 
   claim before io.Folder.rename(_, _, _, _, _) { kind is not none or has_seen_no_audio() }
 
+  // It opens no other folder, and no earlier file to read but the take list.
+  claim before io.Folder.open_or_create(opened) { identical(opened, path) }
+  claim before io.Folder.open(_, name) { name == takes_name }
+
   // It has no other way to read or change a file.
   claim never uses files except [
     fill,
@@ -249,7 +253,7 @@ fn has_audio(folder: io.Folder, kind: AudioKind) -> Bool {
 
 // Says whether the folder's take list has just the draft's bytes.
 fn matches_saved_list(folder: io.Folder, draft: io.File) -> Bool {
-  claim never uses files except [files.read]
+  claim never uses files except [io.File.size, io.Folder.stat, io.Folder.open, io.File.read_exact]
 
   size = draft.size()
   if folder.stat(takes_name)?.size != size { return false }

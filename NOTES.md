@@ -1,7 +1,7 @@
 # Notes
 
 ## Open questions about the spec
-- **What should a try (`--list-only`) do in a folder that holds condensed audio?** The ticket has it replace takes.txt and leave the audio alone, which would break rule 9. So if it would change the list there, it's refused, and both files stay. The alternatives are to give a try's list another name, or to loosen rule 9.
+None.
 
 ## Rules that must always hold
 1. I get the same bytes, in both files, whatever the number of threads, the block size or the timing.

@@ -1,4 +1,5 @@
 # Reviews
+Nothing below is still open. Bugs 1, 3, 4 and 5 are fixed, and so are the formats that were taken for raw samples. The owner has settled the rest as limits, which README.md gives.
 
 ## 2027-01-08, of cd0f8ea
 All of this was seen in the built program, on four cores.

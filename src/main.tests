@@ -411,12 +411,12 @@ test "whenever a signal comes, it leaves one whole result and no draft" with sce
   })
 }
 
-// Runs a command, and sends it signals 0.3 s apart just before one of its file operations. Returns
-// its exit code, and whether it had begun to replace the earlier result if it got that far.
-fn run_with_signals(line: Str, operation: Int, signals: [unix.SignalKind]) -> (Int?, Bool?) {
+// Runs a command, and sends it signals 0.3 s apart just before one of its file operations. Says
+// whether it had begun to replace the earlier result by then, or returns none if it had ended.
+fn run_with_signals(line: Str, operation: Int, signals: [unix.SignalKind]) -> Bool? {
   earlier = read_file("out/takes.txt")
   running = start_command(line)
-  sim.pause_at_file_operation(
+  (_, had_begun) = sim.pause_at_file_operation(
     operation,
     2m,
     () => running.wait_for_exit(5m),
@@ -430,6 +430,8 @@ fn run_with_signals(line: Str, operation: Int, signals: [unix.SignalKind]) -> (I
       has_begun
     },
   )
+
+  had_begun
 }
 
 test "a second Ctrl-C, or a QUIT, doesn't stop a result from being replaced" with scenarios {
@@ -437,7 +439,7 @@ test "a second Ctrl-C, or a QUIT, doesn't stop a result from being replaced" wit
     expect run_command(command(5)).exit_code == 0
     signals: List<unix.SignalKind> = each([:int, :int], [:quit])
     operation = each(1..=most_operations)
-    (_, has_begun) = run_with_signals("{command(3)} --wav", operation, signals)
+    has_begun = run_with_signals("{command(3)} --wav", operation, signals)
     if operation == most_operations { expect has_begun is none }  // So no operation was left out.
     if has_begun == true { expect holds_result(3, :wav) and not holds_draft() }
   })
@@ -650,7 +652,7 @@ test "no signals that can be caught leave less than a whole result" (
   old_kind: AudioKind,
   kind: AudioKind?,
 ) with scenarios {
-  // Ctrl-Z only suspends a run. The last hundred make it outlast its 30 seconds to stop.
+  // Ctrl-Z only suspends a run. Sending 101 more holds it up past its 30 seconds to stop.
   caught = drawn_signals.filter(signal => signal.can_be_received and signal is not :tstp)
   signals = caught + List.filled(each(0, 101), each(unix.SignalKind.term, :hup))
   (old_line, line) = if kind is some(audio) {
@@ -661,7 +663,7 @@ test "no signals that can be caught leave less than a whole result" (
 
   with_tool(() => {
     expect run_command(old_line).exit_code == 0
-    (_, has_begun) = run_with_signals(line, operation, signals)
+    has_begun = run_with_signals(line, operation, signals)
     is_old = if kind is none { holds_list_alone(5) } else { holds_result(5, old_kind) }
     is_new = if kind is some(audio) { holds_result(3, audio) } else { holds_list_alone(3) }
     expect (is_new and not holds_draft()) or (is_old and has_begun == false)

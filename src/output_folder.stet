@@ -228,8 +228,8 @@ fn move_if_there(folder: io.Folder, from: Str, to: Str) {
   if folder.stat(from) is not none { folder.rename(from, to) }
 }
 
-// Fails if the system already denies this file's removal. In a folder that lets nothing be removed,
-// any later would be too late to clear the drafts away.
+// Fails if the system already denies this file's removal. That has to be known before there are
+// drafts, since an append-only folder would take them and never let them go.
 //
 // This asks to remove the file as a folder, which can't succeed. Linux checks the right to remove a
 // name before it checks its kind. `Folder.remove_folder_if_empty` would hide the denial.

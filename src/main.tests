@@ -13,6 +13,12 @@ import ./wav_model {
 const session = drawn("....##..#...###.....#.")
 const most_operations = 140  // A run on the session makes fewer file operations than this.
 const stereo = plain_format(1, 16, 2, 1000)
+const result_names = ["condensed.raw", "condensed.wav", "takes.txt"]
+
+const would_replace = "the results would replace the recording"
+
+const would_misdescribe =
+  "this list wouldn't describe the folder's condensed audio. Try in another folder"
 
 // At this rate a frame lasts a millisecond.
 fn command(minimum: Int, kind: AudioKind = :raw) -> Text {
@@ -36,8 +42,10 @@ fn holds_result(minimum: Int, kind: AudioKind = :raw) -> Bool {
   is_right and read_file("out/takes.txt") == model.take_list(session, minimum)
 }
 
+fn result_files() -> List<List<u8>?> { result_names.map(name => read_file_bytes("out/{name}")) }
+
 fn holds_draft() -> Bool {
-  ["condensed.raw", "condensed.wav", "takes.txt"].any(name => {
+  result_names.any(name => {
     read_file_bytes("out/{name}.partial") is not none
       or read_file_bytes("out/{name}.old.partial") is not none
   })
@@ -296,6 +304,9 @@ test "an empty recording has no takes" with scenarios {
 
     expect run_command("empty out -r 1000 --wav").exit_code == 0
     expect read_file_bytes("out/condensed.wav") == wav_model.condensed(stereo, [], [])
+
+    nothing = "0 frames (0:00:00.000)"
+    expect run_command("empty out --wav") == counts(nothing, nothing, nothing, 0)
   })
 }
 
@@ -341,6 +352,10 @@ test "a recording that's missing, is a folder or has a partial frame is refused"
     expect run_command(". out") == refused(1, "\".\": it's a folder")
     expect run_command("tape out -e s24")
       == refused(2, "88 bytes don't divide into frames of 6. Check --encoding and --channels")
+
+    write_file("tape.raw", "loudloud")
+    expect run_command("tape.raw out -e s24")
+      == refused(2, "8 bytes don't divide into frames of 6. Check --encoding and --channels")
   })
 }
 
@@ -356,8 +371,7 @@ test "the recording is never replaced" with scenarios {
     ending = each("", ".partial", ".old.partial")
     name = "out/{each("condensed.raw", "condensed.wav", "takes.txt")}{ending}"
     write_file(name, "tape")
-    expect run_command("{name} out {each("", "--wav")}")
-      == refused(2, "the results would replace the recording")
+    expect run_command("{name} out {each("", "--wav")}") == refused(2, would_replace)
     expect read_file(name) == "tape"
   })
 }
@@ -603,10 +617,7 @@ test "a try in a folder with a result is refused if its list differs" with scena
   with_tool(() => {
     (old_kind, kind) = (each(AudioKind.all), each(AudioKind.all))
     saved = run_command(command(5, old_kind))
-    expect run_command("{command(3, kind)} --list-only") == refused(
-      2,
-      "this list wouldn't describe the folder's condensed audio. Try in another folder",
-    )
+    expect run_command("{command(3, kind)} --list-only") == refused(2, would_misdescribe)
     expect holds_result(5, old_kind) and not holds_draft()
 
     expect run_command("{command(5, kind)} --list-only") == saved
@@ -673,5 +684,46 @@ test "no signals that can be caught leave less than a whole result" (
 test "a try takes turns with another try, or with a full run" with scenarios {
   with_tool(() => {
     check_concurrent("{command(3)} --list-only", "{command(5)} {each("", "--list-only")}")
+  })
+}
+
+// At the default threshold, 32 is the highest 16-bit level that's silent. The first pause is a
+// frame short of the default minimum, and the second just reaches it.
+test "the defaults at their edges, and then what may be run beside that result" with scenarios {
+  with_tool(() => {
+    levels = concat([samples_of([33], 2), samples_of([32; 19], 2), samples_of([33], 2)])
+    write_file("tape.raw", levels + samples_of([32; 20], 2) + samples_of([33, 33], 2))
+    printed =
+      counts("43 frames (0:00:04.300)", "23 frames (0:00:02.300)", "20 frames (0:00:02.000)", 2)
+    expect run_command("tape.raw out -c 1 -r 10 -j 3 --block-frames 2") == printed
+    expect read_file_bytes("out/condensed.raw") == levels + samples_of([33, 33], 2)
+
+    saved = result_files()
+    for (line, outcome) in [
+      ("tape.raw out -c 1 -r 10 -m 1950ms -j 1 --list-only", printed),
+      ("tape.raw out -c 1 -r 10 -m 1900ms --list-only", refused(2, would_misdescribe)),
+      ("out/condensed.raw out -c 1 -r 10 --wav", refused(2, would_replace)),
+    ] {
+      expect run_command(line) == outcome and result_files() == saved
+    }
+  })
+}
+
+test "a minimum is rounded up to whole frames" with scenarios {
+  with_tool(() => {
+    (hiss, loud) = (0x3a00_0000, 0x3f00_0000)  // These floats are 2^-11 and 0.5.
+    (left, right, both, neither) = ([loud, hiss], [hiss, loud], [loud, loud], [hiss, hiss])
+    frames = [right, neither, neither, left, neither, neither, neither, both, neither, neither]
+    write_file("tape.raw", frames.flat_map(frame => samples_of(frame, 4)))
+    expect run_command("tape.raw out -e f32 -r 10 -m 201ms -j 4 --block-frames 1")
+      == counts("10 frames (0:00:01.000)", "7 frames (0:00:00.700)", "3 frames (0:00:00.300)", 2)
+  })
+}
+
+test "a silent recording that's too short to cut is one take" with scenarios {
+  with_tool(() => {
+    write_file("tape.raw", samples_of([0x20_0000], 4))
+    expect run_command("tape.raw out -e s32 -c 1 -r 10 -m 200ms")
+      == counts("1 frame (0:00:00.100)", "1 frame (0:00:00.100)", "0 frames (0:00:00.000)", 1)
   })
 }

@@ -7,6 +7,7 @@
 // Blocks are claimed in order and a worker only waits for earlier ones, so the earliest unwritten
 // block can always go on.
 import tasks
+import ./stopping { Stopped }
 import ./tally { Minimum, Summary, Tally }
 import ./tape { Blocks, silence_has_summary, summaries_join }
 
@@ -14,9 +15,6 @@ import ./tape { Blocks, silence_has_summary, summaries_join }
 type Status = summarized(Summary) | settled(Tally)
 data Slot { block: Size, status: Status? = none, is_written: Bool = false }
 type Claim = block(Size) | all_claimed
-
-// A wait was cut short, by a signal or by another worker's failure.
-pub data Stopped {}
 
 // The slots are a ring, so the board's size doesn't depend on the recording's.
 //

@@ -4,11 +4,11 @@ import cores
 import io
 import sockets
 import ./block { Rule }
-import ./board { Stopped }
 import ./markers { TakeList }
 import ./output_folder { AudioKind, WouldMisdescribeAudio, WouldReplaceInput }
 import ./pass { BlockFrames, Job, Threads }
 import ./pcm { Channels, Decibels, Encoding }
+import ./stopping { Stopped }
 import ./tally { Totals }
 import ./timecode { Rate }
 import ./wav_format { BadFormat, Format }
@@ -243,9 +243,5 @@ fn main() -> u8 {
   claim never uses files except [condense]
 
   options = cli.read<Options>("condense") catch e { return cli.report(e) }
-
-  // A signal cancels the work, which then removes its unfinished files.
-  (exit_code, received) = sockets.until_signal([:int, :term, :hup], 30s, () => run(options))
-  if received is some(signal) { Signals.exit_with_signal(signal) }
-  exit_code
+  stopping.cancel_on_signal(() => run(options))
 }

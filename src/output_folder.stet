@@ -1,10 +1,8 @@
 // Saves the two results so that a take list only ever stands beside the audio that it describes.
 import io
-import tasks
 import unix { FileControl }
-import ./board { Stopped }
 import ./pass { Outputs }
-import ./signals
+import ./stopping { Stopped }
 
 // An earlier file has its `aside` name while a new result is being put in its place.
 pub table AudioKind | file: Str       | draft: Str              | aside: Str {
@@ -150,7 +148,7 @@ fn fill_and_publish<T: Owned, E>(
   sync_and_close(takes)
   folder.sync()  // Syncing a file doesn't save its name.
 
-  signals.ignore_during(() => replace_result(folder, kind))
+  stopping.ignore_signals_during(() => replace_result(folder, kind))
   filled
 }
 
@@ -171,7 +169,7 @@ fn fill_and_publish_list<T: Owned, E>(
 
   sync_and_close(take drafts.takes)
   folder.sync()
-  signals.ignore_during(() => replace_result(folder, none))
+  stopping.ignore_signals_during(() => replace_result(folder, none))
   filled
 }
 
@@ -262,7 +260,7 @@ fn matches_saved_list(folder: io.Folder, draft: io.File) -> Bool {
     bytes = min(compare_bytes, size - at)
     piece = draft.read_exact(at, bytes) else fail draft.error(:changed)
     if saved.read_exact(at, bytes) != piece { return false }
-    if not tasks.yield_now() { fail Stopped {} }
+    stopping.checkpoint()
   }
 
   true

@@ -3,7 +3,8 @@ import cores
 import io
 import tasks
 import ./block { Rule, are_ended_takes, scan_fits_tape, uncut_frames }
-import ./board { Board, Ring, Stopped }
+import ./board { Board, Ring }
+import ./stopping
 import ./take_list { Layout }
 import ./tally { Take, Tally, Totals }
 import ./tape { Blocks }
@@ -121,9 +122,7 @@ fn Pass.work(self) {
     read_fully(@input, @job.bytes_before + start * @job.rule.frame_bytes, edit samples)
     @condense_block(index, edit samples)
     board.finish_block(index)
-
-    // A worker may get through many blocks without a wait. This lets signals and syncs have a turn.
-    if not tasks.yield_now() { fail Stopped {} }
+    stopping.checkpoint()
   }
 }
 

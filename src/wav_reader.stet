@@ -1,8 +1,7 @@
 // Finds a WAV's format and its audio, by stepping from one chunk's header to the next.
 import io
-import tasks
-import ./board { Stopped }
 import ./riff { chunk_header_bytes, ds64_bytes, padded, signature_bytes }
+import ./stopping
 import ./wav_format { Format }
 
 const wave64_signature = concat(["riff", [0x2e, 0x91, 0xcf, 0x11, 0xa5, 0xd6, 0x28, 0xdb]])
@@ -112,9 +111,7 @@ pub fn read_wav(input: io.File, file_bytes: Size) -> Wav? {
     }
 
     at = chunk.body.start + padded(chunk.body.size)
-
-    // There may be millions of chunks, so signals need a turn.
-    if not tasks.yield_now() { fail Stopped {} }
+    stopping.checkpoint()
   }
 
   (found, format_chunk) = format else fail Damage.missing("fmt")

@@ -9,10 +9,9 @@
 // The workers need the audio's offset before anyone knows whether it will reach 4 GiB. So a RIFF
 // file keeps the room for a `ds64` chunk as `JUNK`, as EBU Tech 3306 advises.
 import io
-import tasks
-import ./board { Stopped }
 import ./markers { TakeList }
 import ./riff { chunk_header, chunk_header_bytes, ds64_bytes, padded, signature_bytes }
+import ./stopping
 import ./wav_reader { FormatChunk }
 
 const opening_bytes = signature_bytes + chunk_header_bytes + ds64_bytes
@@ -105,7 +104,7 @@ fn write_format(input: io.File, file: io.File, format: FormatChunk) {
     size = min(copy_bytes, format.rest.size - done)
     piece = wav_reader.read_bytes(input, format.rest.start + done, size)
     file.write_at(start + format.head.size + done, piece)
-    if not tasks.yield_now() { fail Stopped {} }
+    stopping.checkpoint()
   }
 
   write_pad(file, start, format.size())

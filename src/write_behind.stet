@@ -4,7 +4,7 @@
 // This only saves time. The caller still has to sync the finished file.
 import io
 import tasks
-import ./board { Stopped }
+import ./stopping { Stopped }
 
 pub type BatchBytes = Int where it >= 1
 

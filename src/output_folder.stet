@@ -4,18 +4,21 @@ import unix { FileControl }
 import ./pass { Outputs }
 import ./stopping { Stopped }
 
-// An earlier file has its `aside` name while a new result is being put in its place.
-pub table AudioKind | file: Str       | draft: Str              | aside: Str {
-  raw               | "condensed.raw" | "condensed.raw.partial" | "condensed.raw.old.partial"
-  wav               | "condensed.wav" | "condensed.wav.partial" | "condensed.wav.old.partial"
+// A new file is written as a draft. An earlier one is set aside while the new result takes its
+// place.
+pub table ResultFile | finished: Str   | draft: Str              | aside: Str {
+  raw                | "condensed.raw" | "condensed.raw.partial" | "condensed.raw.old.partial"
+  wav                | "condensed.wav" | "condensed.wav.partial" | "condensed.wav.old.partial"
+  takes              | "takes.txt"     | "takes.txt.partial"     | "takes.txt.old.partial"
 }
 
-const takes_name = "takes.txt"
-const takes_draft = "takes.txt.partial"
-const takes_aside = "takes.txt.old.partial"
-const result_names = [AudioKind.raw.file, AudioKind.wav.file, takes_name]
-const draft_names = [AudioKind.raw.draft, AudioKind.wav.draft, takes_draft]
-const aside_names = [AudioKind.raw.aside, AudioKind.wav.aside, takes_aside]
+// A result is one kind of audio, and its take list.
+pub table AudioKind | file: ResultFile {
+  raw               | :raw
+  wav               | :wav
+}
+
+const take_list = ResultFile.takes
 
 const compare_bytes = 64 << 10
 
@@ -40,7 +43,7 @@ pub fn save<T: Owned, E>(
 ) -> T fails E | io.Error | WouldReplaceInput | WouldMisdescribeAudio | Stopped {
   // An earlier result isn't touched until the drafts are safely on the disk.
   claim before io.Folder.sync(_, _) {
-    is_synced(takes_draft) and if kind is some(audio) { is_synced(audio.draft) }
+    is_synced(take_list.draft) and if kind is some(audio) { is_synced(audio.file.draft) }
   }
 
   claim before io.Folder.create_new(_, name) { is_draft(name) }
@@ -49,31 +52,36 @@ pub fn save<T: Owned, E>(
   // what this run has made, or what another left unfinished.
   claim before io.Folder.remove(_, name, _) {
     is_draft(name)
-      or (is_aside(name) and (io.Folder.rename never called or was_moved(takes_draft, takes_name)))
-      or (name == takes_name and is_cleared(kind))
-      or (kind is some(audio) and name == audio.file and is_cleared(kind))
+      or (is_aside(name)
+        and (io.Folder.rename never called or was_moved(take_list.draft, take_list.finished)))
+      or (name == take_list.finished and is_cleared(kind))
+      or (kind is some(audio) and name == audio.file.finished and is_cleared(kind))
   }
 
   // The take list goes first and comes back last, since it marks the result as finished.
   claim before io.Folder.rename(_, from, to, _, _) {
     io.Folder.sync(path: "") returned _
-      and if to == takes_aside {
-        from == takes_name
+      and if to == take_list.aside {
+        from == take_list.finished
       } else if is_aside(from) {
         is_next_to_put_back(kind, from, to)
-      } else if to == takes_name {
-        from == takes_draft
+      } else if to == take_list.finished {
+        from == take_list.draft
           and is_cleared(kind)
-          and if kind is some(audio) { was_moved(audio.draft, audio.file) }
+          and if kind is some(audio) { was_moved(audio.file.draft, audio.file.finished) }
       } else if is_audio(from) {
-        is_vacated(takes_name, takes_aside) and is_aside_name_of(from, to)
+        is_vacated(take_list.finished, take_list.aside) and is_aside_name_of(from, to)
       } else {
-        kind is some(audio) and from == audio.draft and to == audio.file and is_cleared(kind)
+        kind is some(audio)
+          and from == audio.file.draft
+          and to == audio.file.finished
+          and is_cleared(kind)
       }
   }
 
   claim if succeeds {
-    was_moved(takes_draft, takes_name) or (kind is none and matches_saved_list returned true)
+    was_moved(take_list.draft, take_list.finished)
+      or (kind is none and matches_saved_list returned true)
   }
 
   // A list alone never creates, replaces or removes audio.
@@ -86,14 +94,14 @@ pub fn save<T: Owned, E>(
 
   // Nor does it touch the saved list, unless it has seen that there's no audio to describe.
   claim before io.Folder.remove(_, name, _) {
-    kind is not none or name != takes_name or has_seen_no_audio()
+    kind is not none or name != take_list.finished or has_seen_no_audio()
   }
 
   claim before io.Folder.rename(_, _, _, _, _) { kind is not none or has_seen_no_audio() }
 
   // It opens no other folder, and no earlier file to read but the take list.
   claim before io.Folder.open_or_create(opened) { identical(opened, path) }
-  claim before io.Folder.open(_, name) { name == takes_name }
+  claim before io.Folder.open(_, name) { name == take_list.finished }
 
   // It has no other way to read or change a file.
   claim never uses files except [
@@ -113,9 +121,7 @@ pub fn save<T: Owned, E>(
 
   folder = io.Folder.open_or_create(path)
   _lock = folder.lock()
-  for name in result_names[..] + draft_names + aside_names {
-    if folder.stat(name) is some(found) and found.is_same_file(input) { fail WouldReplaceInput {} }
-  }
+  refuse_to_replace(folder, input)
 
   // A run that was killed leaves these behind.
   remove_drafts(folder)
@@ -131,15 +137,26 @@ pub fn save<T: Owned, E>(
   }
 }
 
+fn refuse_to_replace(folder: io.Folder, input: io.Stat) {
+  for file in ResultFile.all {
+    for name in [file.finished, file.draft, file.aside] {
+      if folder.stat(name) is some(found) and found.is_same_file(input) {
+        fail WouldReplaceInput {}
+      }
+    }
+  }
+}
+
 fn fill_and_publish<T: Owned, E>(
   folder: io.Folder,
   kind: AudioKind,
   fill: fn(Outputs) -> T fails E | io.Error,
 ) -> T fails E | io.Error | Stopped {
-  for name in [takes_name, AudioKind.raw.file, AudioKind.wav.file] { check_removable(folder, name) }
+  check_removable(folder, take_list.finished)
+  for audio in AudioKind.all { check_removable(folder, audio.file.finished) }
   drafts = Outputs {
-    audio: folder.create_new(kind.draft, replacing: replaced_audio(folder, kind)),
-    takes: folder.create_new(takes_draft, replacing: takes_name),
+    audio: folder.create_new(kind.file.draft, replacing: replaced_audio(folder, kind)),
+    takes: folder.create_new(take_list.draft, replacing: take_list.finished),
   }
 
   filled = fill(drafts)
@@ -158,12 +175,16 @@ fn fill_and_publish_list<T: Owned, E>(
   fill: fn(Outputs) -> T fails E | io.Error,
 ) -> T fails E | io.Error | WouldMisdescribeAudio | Stopped {
   (has_raw, has_wav) = (has_audio(folder, :raw), has_audio(folder, :wav))
-  if not (has_raw or has_wav) { check_removable(folder, takes_name) }
-  drafts = Outputs { audio: none, takes: folder.create_new(takes_draft, replacing: takes_name) }
+  if not (has_raw or has_wav) { check_removable(folder, take_list.finished) }
+  drafts = Outputs {
+    audio: none,
+    takes: folder.create_new(take_list.draft, replacing: take_list.finished),
+  }
+
   filled = fill(drafts)
   if has_raw or has_wav {
     if not matches_saved_list(folder, drafts.takes) { fail WouldMisdescribeAudio {} }
-    folder.remove(takes_draft)
+    folder.remove(take_list.draft)
     return filled
   }
 
@@ -182,13 +203,13 @@ fn replace_result(folder: io.Folder, kind: AudioKind?) {
   }
 
   {
-    if kind is some(audio) { folder.rename(audio.draft, audio.file) }
-    folder.rename(takes_draft, takes_name)
+    if kind is some(audio) { folder.rename(audio.file.draft, audio.file.finished) }
+    folder.rename(take_list.draft, take_list.finished)
   } catch failure {
     // A name may have changed though it couldn't be synced.
     undo(() => {
-      folder.remove(takes_name)
-      if kind is some(audio) { folder.remove(audio.file) }
+      folder.remove(take_list.finished)
+      if kind is some(audio) { folder.remove(audio.file.finished) }
       put_back(folder, kind)
     })
 
@@ -200,19 +221,17 @@ fn replace_result(folder: io.Folder, kind: AudioKind?) {
 }
 
 fn set_aside(folder: io.Folder, kind: AudioKind?) {
-  move_if_there(folder, takes_name, takes_aside)
+  move_if_there(folder, take_list.finished, take_list.aside)
   if kind is none { return }
-  move_if_there(folder, AudioKind.raw.file, AudioKind.raw.aside)
-  move_if_there(folder, AudioKind.wav.file, AudioKind.wav.aside)
+  for audio in AudioKind.all { move_if_there(folder, audio.file.finished, audio.file.aside) }
 }
 
 fn put_back(folder: io.Folder, kind: AudioKind?) {
   if kind is not none {
-    move_if_there(folder, AudioKind.raw.aside, AudioKind.raw.file)
-    move_if_there(folder, AudioKind.wav.aside, AudioKind.wav.file)
+    for audio in AudioKind.all { move_if_there(folder, audio.file.aside, audio.file.finished) }
   }
 
-  move_if_there(folder, takes_aside, takes_name)
+  move_if_there(folder, take_list.aside, take_list.finished)
 }
 
 fn discard_earlier(folder: io.Folder) {
@@ -240,12 +259,12 @@ fn check_removable(folder: io.Folder, name: Str) {
 
 // Anything but a file under this name stops a run, as it does one that saves audio.
 fn has_audio(folder: io.Folder, kind: AudioKind) -> Bool {
-  found = folder.stat(kind.file) else return false
+  found = folder.stat(kind.file.finished) else return false
   match found.kind {
     :file => true
-    :folder => fail folder.error(kind.file, :is_folder)
-    :link => fail folder.error(kind.file, :link)
-    else => fail folder.error(kind.file, :not_file)
+    :folder => fail folder.error(kind.file.finished, :is_folder)
+    :link => fail folder.error(kind.file.finished, :link)
+    else => fail folder.error(kind.file.finished, :not_file)
   }
 }
 
@@ -254,8 +273,8 @@ fn matches_saved_list(folder: io.Folder, draft: io.File) -> Bool {
   claim never uses files except [io.File.size, io.Folder.stat, io.Folder.open, io.File.read_exact]
 
   size = draft.size()
-  if folder.stat(takes_name)?.size != size { return false }
-  saved = folder.open(takes_name)
+  if folder.stat(take_list.finished)?.size != size { return false }
+  saved = folder.open(take_list.finished)
   for at in 0..size by compare_bytes {
     bytes = min(compare_bytes, size - at)
     piece = draft.read_exact(at, bytes) else fail draft.error(:changed)
@@ -270,26 +289,26 @@ fn matches_saved_list(folder: io.Folder, draft: io.File) -> Bool {
 // does for the name that it's given, it refuses a link or a folder while the earlier result is
 // whole.
 fn replaced_audio(folder: io.Folder, kind: AudioKind) -> Str {
-  other = kind.other().file
-  found = folder.stat(other) else return kind.file
+  other = kind.other().file.finished
+  found = folder.stat(other) else return kind.file.finished
   if found.kind is :folder { fail folder.error(other, :is_folder) }
   if found.kind is :link { fail folder.error(other, :link) }
-  if folder.stat(kind.file) is none { other } else { kind.file }
+  if folder.stat(kind.file.finished) is none { other } else { kind.file.finished }
 }
 
 spec fn is_draft(name: Str) -> Bool {
-  name == AudioKind.raw.draft or name == AudioKind.wav.draft or name == takes_draft
+  name == ResultFile.raw.draft or name == ResultFile.wav.draft or name == take_list.draft
 }
 
 spec fn is_audio(name: Str) -> Bool { name == "condensed.raw" or name == "condensed.wav" }
 
 spec fn is_aside(name: Str) -> Bool {
-  name == AudioKind.raw.aside or name == AudioKind.wav.aside or name == takes_aside
+  name == ResultFile.raw.aside or name == ResultFile.wav.aside or name == take_list.aside
 }
 
 spec fn is_aside_name_of(file: Str, aside: Str) -> Bool {
-  (file == AudioKind.raw.file and aside == AudioKind.raw.aside)
-    or (file == AudioKind.wav.file and aside == AudioKind.wav.aside)
+  (file == ResultFile.raw.finished and aside == ResultFile.raw.aside)
+    or (file == ResultFile.wav.finished and aside == ResultFile.wav.aside)
 }
 
 spec fn is_absent(name: Str) -> Bool { io.Folder.stat(path: name) returned none }
@@ -304,24 +323,24 @@ spec fn is_vacated(old_name: Str, name: Str) -> Bool {
 
 // Says whether all that this kind of save replaces is out of the way.
 spec fn is_cleared(kind: AudioKind?) -> Bool {
-  is_vacated(takes_name, takes_aside)
+  is_vacated(take_list.finished, take_list.aside)
     and if kind is not none {
-      is_vacated(AudioKind.raw.file, AudioKind.raw.aside)
-        and is_vacated(AudioKind.wav.file, AudioKind.wav.aside)
+      is_vacated(ResultFile.raw.finished, ResultFile.raw.aside)
+        and is_vacated(ResultFile.wav.finished, ResultFile.wav.aside)
     }
 }
 
 // The new files have to be gone first, and the earlier list has to follow its audio.
 spec fn is_next_to_put_back(kind: AudioKind?, from: Str, to: Str) -> Bool {
-  (io.Folder.rename(from: takes_draft) never called or is_removed(takes_name))
+  (io.Folder.rename(from: take_list.draft) never called or is_removed(take_list.finished))
     and (if kind is some(audio) {
-      io.Folder.rename(from: audio.draft) never called or is_removed(audio.file)
+      io.Folder.rename(from: audio.file.draft) never called or is_removed(audio.file.finished)
     })
-    and if from == takes_aside {
-      to == takes_name
+    and if from == take_list.aside {
+      to == take_list.finished
         and if kind is not none {
-          is_vacated(AudioKind.raw.aside, AudioKind.raw.file)
-            and is_vacated(AudioKind.wav.aside, AudioKind.wav.file)
+          is_vacated(ResultFile.raw.aside, ResultFile.raw.finished)
+            and is_vacated(ResultFile.wav.aside, ResultFile.wav.finished)
         }
     } else {
       is_aside_name_of(to, from)
@@ -344,11 +363,11 @@ fn sync_and_close(take file: io.File) {
 }
 
 fn remove_drafts(folder: io.Folder) {
-  for name in draft_names { folder.remove(name, durable: false) }
+  for file in ResultFile.all { folder.remove(file.draft, durable: false) }
 }
 
 fn remove_set_aside(folder: io.Folder) {
-  for name in aside_names { folder.remove(name, durable: false) }
+  for file in ResultFile.all { folder.remove(file.aside, durable: false) }
 }
 
 fn undo(restore: fn() fails io.Error) {

@@ -26,9 +26,10 @@ fn after_old_run() -> (AudioKind, AudioKind) {
 
 // Says whether a result is whole, and has no other audio beside it.
 fn holds(label: Str, kind: AudioKind) -> Bool {
-  io.list_names("out").filter(name => not name.ends_with(".partial")) == [kind.file, takes_name]
-    and io.read_text("out/{kind.file}") == "{label} audio"
-    and io.read_text("out/{takes_name}") == "{label} takes"
+  io.list_names("out").filter(name => not name.ends_with(".partial"))
+      == [kind.file.finished, take_list.finished]
+    and io.read_text("out/{kind.file.finished}") == "{label} audio"
+    and io.read_text("out/{take_list.finished}") == "{label} takes"
 }
 
 fn holds_only(label: Str, kind: AudioKind) -> Bool {
@@ -47,18 +48,18 @@ fn has_power() -> Bool {
 
 test "a run replaces the earlier result, keeps its permissions, and clears away every draft" {
   (old_kind, kind) = after_old_run()
-  file_details.chmod("out/{old_kind.file}", 0o600)
+  file_details.chmod("out/{old_kind.file.finished}", 0o600)
   leave_unfinished_files()
   save_run("new", kind, () => {})
   expect holds_only("new", kind)
-  expect file_details.metadata("out/{kind.file}", follow: false)?.mode == 0o600
+  expect file_details.metadata("out/{kind.file.finished}", follow: false)?.mode == 0o600
 }
 
 test "a folder under either audio name stops a run before it changes anything" {
   (old_kind, kind) = after_old_run()
-  io.make_folders("out/{old_kind.other().file}")
+  io.make_folders("out/{old_kind.other().file.finished}")
   expect save_run("new", kind, () => {}) fails io.Error { reason: :is_folder, .. }
-  io.remove("out/{old_kind.other().file}")
+  io.remove("out/{old_kind.other().file.finished}")
   expect holds_only("old", old_kind)
 }
 
@@ -80,12 +81,12 @@ test "after a power cut, the earlier result is whole or both new files are" {
 
   if is_saved {
     expect if has_ended { holds_only("new", kind) } else { holds("new", kind) }
-  } else if io.exists("out/{takes_name}") {
+  } else if io.exists("out/{take_list.finished}") {
     expect holds("old", old_kind) or holds("new", kind)
   } else {
-    audio = if io.exists("out/{kind.draft}") { kind.draft } else { kind.file }
+    audio = if io.exists("out/{kind.file.draft}") { kind.file.draft } else { kind.file.finished }
     expect io.read_text("out/{audio}") == "new audio"
-    expect io.read_text("out/{takes_draft}") == "new takes"
+    expect io.read_text("out/{take_list.draft}") == "new takes"
   }
 }
 
@@ -125,7 +126,7 @@ test "if undoing a save fails too, no earlier file is lost, and no list misleads
 
 test "if any earlier file is locked during the pass, it's named and they all stay" {
   (old_kind, kind) = after_old_run()
-  io.save("out/{old_kind.other().file}", "moved in")
+  io.save("out/{old_kind.other().file.finished}", "moved in")
   before = io.list("out")
   locked = "out/{each("condensed.raw", "condensed.wav", "takes.txt")}"
   var failure: io.Error? = none
@@ -159,7 +160,8 @@ test "a recording that's linked into the folder is never changed" {
 }
 
 fn holds_only_list(label: Str) -> Bool {
-  io.list_names("out") == [takes_name] and io.read_text("out/{takes_name}") == "{label} takes"
+  io.list_names("out") == [take_list.finished]
+    and io.read_text("out/{take_list.finished}") == "{label} takes"
 }
 
 test "a list alone replaces an earlier one, keeps its permissions, and clears away every draft" {
@@ -185,7 +187,7 @@ test "beside audio, a list alone is refused unless it's the one that's there" {
   // A crash can leave audio with no list, and a new one would make it look finished.
   io.remove("out/takes.txt")
   expect save_run("old", none, () => {}) fails WouldMisdescribeAudio {}
-  expect io.list_names("out") == [kind.file]
+  expect io.list_names("out") == [kind.file.finished]
 }
 
 test "long lists are compared to their last byte" {
@@ -226,12 +228,12 @@ test "after a power cut, the earlier list is whole or the new one is" {
   Disk.restart(each(0..10))
 
   if is_saved {
-    if not has_ended { io.remove("out/{takes_aside}") }
+    if not has_ended { io.remove("out/{take_list.aside}") }
     expect holds_only_list("new")
-  } else if io.exists("out/{takes_name}") {
-    expect io.read_text("out/{takes_name}") is "old takes" | "new takes"
+  } else if io.exists("out/{take_list.finished}") {
+    expect io.read_text("out/{take_list.finished}") is "old takes" | "new takes"
   } else {
-    expect io.read_text("out/{takes_draft}") == "new takes"
+    expect io.read_text("out/{take_list.draft}") == "new takes"
   }
 }
 

@@ -5,7 +5,7 @@ import io
 import sockets
 import ./block { Rule }
 import ./markers { TakeList }
-import ./output_folder { AudioKind, WouldMisdescribeAudio, WouldReplaceInput }
+import ./output_folder { AudioKind, RunKind, WouldMisdescribeAudio, WouldReplaceInput }
 import ./pass { BlockFrames, Job, Threads }
 import ./pcm { Channels, Decibels, Encoding }
 import ./stopping { Stopped }
@@ -169,7 +169,7 @@ fn condense(options: Options) -> Text {
   }
 
   // A try writes no audio, and only a try saves none.
-  claim before output_folder.save(_, kind, _, _) { (kind is none) == options.list_only }
+  claim before output_folder.save(_, kind, _, _) { (kind is :try) == options.list_only }
   claim before pass.run(_, _, outputs) { (outputs.audio is none) == options.list_only }
   claim if options.list_only {
     pass.Pass.write_audio never called and wav_writer.finish never called
@@ -185,9 +185,9 @@ fn condense(options: Options) -> Text {
   }
 
   job = plan(options, source, stat.size)
-  kind: AudioKind = if source.format_chunk is none { :raw } else { :wav }
-  saved_audio = if options.list_only { none } else { some(kind) }
-  output_folder.save(options.folder.path(), saved_audio, stat, outputs => {
+  audio_kind: AudioKind = if source.format_chunk is none { :raw } else { :wav }
+  kind: RunKind = if options.list_only { :try } else { :full(audio_kind) }
+  output_folder.save(options.folder.path(), kind, stat, outputs => {
     totals = pass.run(job, input, outputs)
     if outputs.audio is some(audio) and source.format_chunk is some(chunk) {
       list = TakeList { file: outputs.takes, layout: job.layout(), takes: totals.takes() }

@@ -511,7 +511,7 @@ test "a WAV that's rewritten during the run isn't mixed with the old one" with s
   })
 }
 
-fn holds_list_alone(minimum: Int) -> Bool {
+fn holds_try(minimum: Int) -> Bool {
   read_file("out/takes.txt") == model.take_list(session, minimum)
     and read_file_bytes("out/condensed.raw") is none
     and read_file_bytes("out/condensed.wav") is none
@@ -650,23 +650,22 @@ test "whenever a signal comes, a try leaves one whole list and no draft" with sc
 
     if operation == most_operations { expect sent is none }  // So no operation was left out.
     expect not holds_draft()
-    expect holds_list_alone(if running.stderr() == "condense: interrupted\n" { 5 } else { 3 })
+    expect holds_try(if running.stderr() == "condense: interrupted\n" { 5 } else { 3 })
   })
 }
 
 type Operation = Int where 1 <= it <= most_operations
 
-// No kind stands for a try.
 test "no signals that can be caught leave less than a whole result" (
   drawn_signals: List<unix.SignalKind>,
   operation: Operation,
   old_kind: AudioKind,
-  kind: AudioKind?,
+  kind: RunKind,
 ) with scenarios {
   // Ctrl-Z only suspends a run. Sending 101 more holds it up past its 30 seconds to stop.
   caught = drawn_signals.filter(signal => signal.can_be_received and signal is not :tstp)
   signals = caught + List.filled(each(0, 101), each(unix.SignalKind.term, :hup))
-  (old_line, line) = if kind is some(audio) {
+  (old_line, line) = if kind is :full(audio) {
     (command(5, old_kind), command(3, audio))
   } else {
     ("{command(5)} --list-only", "{command(3)} --list-only")
@@ -675,8 +674,8 @@ test "no signals that can be caught leave less than a whole result" (
   with_tool(() => {
     expect run_command(old_line).exit_code == 0
     has_begun = run_with_signals(line, operation, signals)
-    is_old = if kind is none { holds_list_alone(5) } else { holds_result(5, old_kind) }
-    is_new = if kind is some(audio) { holds_result(3, audio) } else { holds_list_alone(3) }
+    is_old = if kind is :try { holds_try(5) } else { holds_result(5, old_kind) }
+    is_new = if kind is :full(audio) { holds_result(3, audio) } else { holds_try(3) }
     expect (is_new and not holds_draft()) or (is_old and has_begun == false)
   })
 }

@@ -18,6 +18,9 @@ pub table AudioKind | file: ResultFile {
   wav               | :wav
 }
 
+// A full run saves audio and its take list. A try saves only the list.
+pub type RunKind = full(AudioKind) | try
+
 const take_list = ResultFile.takes
 
 const compare_bytes = 64 << 10
@@ -30,20 +33,19 @@ table AudioKind.other(self) -> AudioKind {
 // The recording is one of the files that a save replaces.
 pub data WouldReplaceInput {}
 
-// A take list that's saved alone would change the one that belongs with the folder's audio.
+// A try would change the take list that belongs with the folder's audio.
 pub data WouldMisdescribeAudio {}
 
-// Has `fill` write the drafts, and puts them in place if it succeeds. With no kind of audio,
-// there's only the take list's.
+// Has `fill` write the drafts, and puts them in place if it succeeds.
 pub fn save<T: Owned, E>(
   path: Path,
-  kind: AudioKind?,
+  kind: RunKind,
   input: io.Stat,
   fill: fn(Outputs) -> T fails E | io.Error,
 ) -> T fails E | io.Error | WouldReplaceInput | WouldMisdescribeAudio | Stopped {
   // An earlier result isn't touched until the drafts are safely on the disk.
   claim before io.Folder.sync(_, _) {
-    is_synced(take_list.draft) and if kind is some(audio) { is_synced(audio.file.draft) }
+    is_synced(take_list.draft) and if kind is :full(audio) { is_synced(audio.file.draft) }
   }
 
   claim before io.Folder.create_new(_, name) { is_draft(name) }
@@ -55,7 +57,7 @@ pub fn save<T: Owned, E>(
       or (is_aside(name)
         and (io.Folder.rename never called or was_moved(take_list.draft, take_list.finished)))
       or (name == take_list.finished and is_cleared(kind))
-      or (kind is some(audio) and name == audio.file.finished and is_cleared(kind))
+      or (kind is :full(audio) and name == audio.file.finished and is_cleared(kind))
   }
 
   // The take list goes first and comes back last, since it marks the result as finished.
@@ -68,11 +70,11 @@ pub fn save<T: Owned, E>(
       } else if to == take_list.finished {
         from == take_list.draft
           and is_cleared(kind)
-          and if kind is some(audio) { was_moved(audio.file.draft, audio.file.finished) }
+          and if kind is :full(audio) { was_moved(audio.file.draft, audio.file.finished) }
       } else if is_audio(from) {
         is_vacated(take_list.finished, take_list.aside) and is_aside_name_of(from, to)
       } else {
-        kind is some(audio)
+        kind is :full(audio)
           and from == audio.file.draft
           and to == audio.file.finished
           and is_cleared(kind)
@@ -81,23 +83,23 @@ pub fn save<T: Owned, E>(
 
   claim if succeeds {
     was_moved(take_list.draft, take_list.finished)
-      or (kind is none and matches_saved_list returned true)
+      or (kind is :try and matches_saved_list returned true)
   }
 
-  // A list alone never creates, replaces or removes audio.
-  claim before io.Folder.create_new(_, name) { kind is not none or name == "takes.txt.partial" }
+  // A try never creates, replaces or removes audio.
+  claim before io.Folder.create_new(_, name) { kind is :full(_) or name == "takes.txt.partial" }
   claim before io.Folder.rename(_, from, to, _, _) {
-    kind is not none or not (is_audio(from) or is_audio(to))
+    kind is :full(_) or not (is_audio(from) or is_audio(to))
   }
 
-  claim before io.Folder.remove(_, name, _) { kind is not none or not is_audio(name) }
+  claim before io.Folder.remove(_, name, _) { kind is :full(_) or not is_audio(name) }
 
   // Nor does it touch the saved list, unless it has seen that there's no audio to describe.
   claim before io.Folder.remove(_, name, _) {
-    kind is not none or name != take_list.finished or has_seen_no_audio()
+    kind is :full(_) or name != take_list.finished or has_seen_no_audio()
   }
 
-  claim before io.Folder.rename(_, _, _, _, _) { kind is not none or has_seen_no_audio() }
+  claim before io.Folder.rename(_, _, _, _, _) { kind is :full(_) or has_seen_no_audio() }
 
   // It opens no other folder, and no earlier file to read but the take list.
   claim before io.Folder.open_or_create(opened) { identical(opened, path) }
@@ -128,8 +130,8 @@ pub fn save<T: Owned, E>(
   remove_set_aside(folder)
   {
     match kind {
-      some(audio) => fill_and_publish(folder, audio, fill)
-      none => fill_and_publish_list(folder, fill)
+      :full(audio) => fill_and_publish(folder, audio, fill)
+      :try => fill_and_publish_list(folder, fill)
     }
   } catch failure {
     clean_up(() => remove_drafts(folder))
@@ -165,7 +167,7 @@ fn fill_and_publish<T: Owned, E>(
   sync_and_close(takes)
   folder.sync()  // Syncing a file doesn't save its name.
 
-  stopping.ignore_signals_during(() => replace_result(folder, kind))
+  stopping.ignore_signals_during(() => replace_result(folder, :full(kind)))
   filled
 }
 
@@ -190,26 +192,26 @@ fn fill_and_publish_list<T: Owned, E>(
 
   sync_and_close(take drafts.takes)
   folder.sync()
-  stopping.ignore_signals_during(() => replace_result(folder, none))
+  stopping.ignore_signals_during(() => replace_result(folder, :try))
   filled
 }
 
 // Any of the earlier files may turn out to be locked. So they're only renamed, which can be undone,
 // until the new result is whole.
-fn replace_result(folder: io.Folder, kind: AudioKind?) {
+fn replace_result(folder: io.Folder, kind: RunKind) {
   set_aside(folder, kind) catch failure {
     undo(() => put_back(folder, kind))
     fail failure
   }
 
   {
-    if kind is some(audio) { folder.rename(audio.file.draft, audio.file.finished) }
+    if kind is :full(audio) { folder.rename(audio.file.draft, audio.file.finished) }
     folder.rename(take_list.draft, take_list.finished)
   } catch failure {
     // A name may have changed though it couldn't be synced.
     undo(() => {
       folder.remove(take_list.finished)
-      if kind is some(audio) { folder.remove(audio.file.finished) }
+      if kind is :full(audio) { folder.remove(audio.file.finished) }
       put_back(folder, kind)
     })
 
@@ -220,14 +222,14 @@ fn replace_result(folder: io.Folder, kind: AudioKind?) {
   discard_earlier(folder) catch _ { clean_up(() => discard_earlier(folder)) }
 }
 
-fn set_aside(folder: io.Folder, kind: AudioKind?) {
+fn set_aside(folder: io.Folder, kind: RunKind) {
   move_if_there(folder, take_list.finished, take_list.aside)
-  if kind is none { return }
+  if kind is :try { return }
   for audio in AudioKind.all { move_if_there(folder, audio.file.finished, audio.file.aside) }
 }
 
-fn put_back(folder: io.Folder, kind: AudioKind?) {
-  if kind is not none {
+fn put_back(folder: io.Folder, kind: RunKind) {
+  if kind is :full(_) {
     for audio in AudioKind.all { move_if_there(folder, audio.file.aside, audio.file.finished) }
   }
 
@@ -322,23 +324,23 @@ spec fn is_vacated(old_name: Str, name: Str) -> Bool {
 }
 
 // Says whether all that this kind of save replaces is out of the way.
-spec fn is_cleared(kind: AudioKind?) -> Bool {
+spec fn is_cleared(kind: RunKind) -> Bool {
   is_vacated(take_list.finished, take_list.aside)
-    and if kind is not none {
+    and if kind is :full(_) {
       is_vacated(ResultFile.raw.finished, ResultFile.raw.aside)
         and is_vacated(ResultFile.wav.finished, ResultFile.wav.aside)
     }
 }
 
 // The new files have to be gone first, and the earlier list has to follow its audio.
-spec fn is_next_to_put_back(kind: AudioKind?, from: Str, to: Str) -> Bool {
+spec fn is_next_to_put_back(kind: RunKind, from: Str, to: Str) -> Bool {
   (io.Folder.rename(from: take_list.draft) never called or is_removed(take_list.finished))
-    and (if kind is some(audio) {
+    and (if kind is :full(audio) {
       io.Folder.rename(from: audio.file.draft) never called or is_removed(audio.file.finished)
     })
     and if from == take_list.aside {
       to == take_list.finished
-        and if kind is not none {
+        and if kind is :full(_) {
           is_vacated(ResultFile.raw.aside, ResultFile.raw.finished)
             and is_vacated(ResultFile.wav.aside, ResultFile.wav.finished)
         }

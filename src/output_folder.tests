@@ -8,7 +8,7 @@ with Fs, Disk, FileInfo, FileControl = FakeDisk.new(), Signals = FakeSignals.new
 const most_calls = 100
 
 // Saves a result whose files both say which run made them, and calls `then` once they're written.
-fn save_run(label: Str, kind: AudioKind?, then: fn()) {
+fn save_run(label: Str, kind: RunKind, then: fn()) {
   if not io.exists("tape") { io.save("tape", [1, 2]) }
   save("out", kind, io.open("tape").stat(), outputs => {
     if outputs.audio is some(audio) { audio.write_at(0, "{label} audio") }
@@ -20,7 +20,7 @@ fn save_run(label: Str, kind: AudioKind?, then: fn()) {
 // Saves an earlier result of each kind, and returns that with each kind for the next.
 fn after_old_run() -> (AudioKind, AudioKind) {
   (old_kind, kind) = (each(AudioKind.all), each(AudioKind.all))
-  save_run("old", old_kind, () => {})
+  save_run("old", :full(old_kind), () => {})
   (old_kind, kind)
 }
 
@@ -50,7 +50,7 @@ test "a run replaces the earlier result, keeps its permissions, and clears away 
   (old_kind, kind) = after_old_run()
   file_details.chmod("out/{old_kind.file.finished}", 0o600)
   leave_unfinished_files()
-  save_run("new", kind, () => {})
+  save_run("new", :full(kind), () => {})
   expect holds_only("new", kind)
   expect file_details.metadata("out/{kind.file.finished}", follow: false)?.mode == 0o600
 }
@@ -58,7 +58,7 @@ test "a run replaces the earlier result, keeps its permissions, and clears away 
 test "a folder under either audio name stops a run before it changes anything" {
   (old_kind, kind) = after_old_run()
   io.make_folders("out/{old_kind.other().file.finished}")
-  expect save_run("new", kind, () => {}) fails io.Error { reason: :is_folder, .. }
+  expect save_run("new", :full(kind), () => {}) fails io.Error { reason: :is_folder, .. }
   io.remove("out/{old_kind.other().file.finished}")
   expect holds_only("old", old_kind)
 }
@@ -66,7 +66,10 @@ test "a folder under either audio name stops a run before it changes anything" {
 test "if either draft can't be synced, the earlier result is left whole" {
   (old_kind, kind) = after_old_run()
   good_syncs = each(0, 1)
-  expect save_run("new", kind, () => Disk.syncs_before_failure = good_syncs) fails io.Error { .. }
+  expect save_run("new", :full(kind), () => Disk.syncs_before_failure = good_syncs) fails io.Error {
+    ..,
+  }
+
   expect holds_only("old", old_kind)
 }
 
@@ -74,7 +77,7 @@ test "after a power cut, the earlier result is whole or both new files are" {
   (old_kind, kind) = after_old_run()
   changes = each(0..=22)
   var is_saved = true
-  save_run("new", kind, () => Disk.power_loss_after = changes) catch _ { is_saved = false }
+  save_run("new", :full(kind), () => Disk.power_loss_after = changes) catch _ { is_saved = false }
   has_ended = has_power()
   if changes == 22 { expect is_saved and has_ended }  // So no change was left out.
   Disk.restart(each(0..10))
@@ -91,7 +94,7 @@ test "after a power cut, the earlier result is whole or both new files are" {
 }
 
 // Once the drafts are written, it lets that many calls work and fails the next.
-fn is_saved_despite_failure(kind: AudioKind?, calls: Int) -> Bool {
+fn is_saved_despite_failure(kind: RunKind, calls: Int) -> Bool {
   var is_saved = true
   save_run("new", kind, () => Disk.failing_calls = [calls]) catch _ { is_saved = false }
   if calls == most_calls { expect not Disk.failing_calls.is_empty() }  // So no call was left out.
@@ -101,7 +104,7 @@ fn is_saved_despite_failure(kind: AudioKind?, calls: Int) -> Bool {
 
 test "whichever call fails, one whole result is left and nothing else" {
   (old_kind, kind) = after_old_run()
-  if is_saved_despite_failure(kind, each(0..=most_calls)) {
+  if is_saved_despite_failure(:full(kind), each(0..=most_calls)) {
     expect holds_only("new", kind)
   } else {
     expect holds_only("old", old_kind)
@@ -112,7 +115,7 @@ test "if undoing a save fails too, no earlier file is lost, and no list misleads
   (old_kind, kind) = after_old_run()
   var is_saved = true
   changes = [each(0..=16), each(0..=12)]
-  save_run("new", kind, () => Disk.failing_changes = changes) catch _ { is_saved = false }
+  save_run("new", :full(kind), () => Disk.failing_changes = changes) catch _ { is_saved = false }
   Disk.failing_changes = []
   if is_saved {
     expect holds("new", kind)
@@ -130,7 +133,7 @@ test "if any earlier file is locked during the pass, it's named and they all sta
   before = io.list("out")
   locked = "out/{each("condensed.raw", "condensed.wav", "takes.txt")}"
   var failure: io.Error? = none
-  save_run("new", kind, () => Disk.denied = [locked]) catch io.Error(e) { failure = e }
+  save_run("new", :full(kind), () => Disk.denied = [locked]) catch io.Error(e) { failure = e }
   Disk.denied = []
   expect io.list("out") == before and failure == io.Error { path: locked, reason: :denied }
 }
@@ -148,12 +151,12 @@ test "a recording that's linked into the folder is never changed" {
   }
 
   if is_hard {
-    expect save_run("new", kind, () => {}) fails WouldReplaceInput {}
+    expect save_run("new", :full(kind), () => {}) fails WouldReplaceInput {}
   } else if name.ends_with(".partial") {
-    save_run("new", kind, () => {})
+    save_run("new", :full(kind), () => {})
     expect holds_only("new", kind)
   } else {
-    expect save_run("new", kind, () => {}) fails io.Error { reason: :link, .. }
+    expect save_run("new", :full(kind), () => {}) fails io.Error { reason: :link, .. }
   }
 
   expect io.read("tape") == [1, 2]
@@ -164,11 +167,11 @@ fn holds_only_list(label: Str) -> Bool {
     and io.read_text("out/{take_list.finished}") == "{label} takes"
 }
 
-test "a list alone replaces an earlier one, keeps its permissions, and clears away every draft" {
-  save_run("old", none, () => {})
+test "a try replaces an earlier one, keeps its permissions, and clears away every draft" {
+  save_run("old", :try, () => {})
   file_details.chmod("out/takes.txt", 0o600)
   leave_unfinished_files()
-  save_run("new", none, () => {
+  save_run("new", :try, () => {
     expect io.list_names("out") == ["takes.txt", "takes.txt.partial"]
   })
 
@@ -176,32 +179,32 @@ test "a list alone replaces an earlier one, keeps its permissions, and clears aw
   expect file_details.metadata("out/takes.txt", follow: false)?.mode == 0o600
 }
 
-test "beside audio, a list alone is refused unless it's the one that's there" {
+test "beside audio, a try is refused unless its list is the one that's there" {
   kind = each(AudioKind.all)
-  save_run("old", kind, () => {})
+  save_run("old", :full(kind), () => {})
   before = io.list("out")
-  expect save_run(each("new", "", "older"), none, () => {}) fails WouldMisdescribeAudio {}
-  save_run("old", none, () => {})
+  expect save_run(each("new", "", "older"), :try, () => {}) fails WouldMisdescribeAudio {}
+  save_run("old", :try, () => {})
   expect holds_only("old", kind) and io.list("out") == before
 
   // A crash can leave audio with no list, and a new one would make it look finished.
   io.remove("out/takes.txt")
-  expect save_run("old", none, () => {}) fails WouldMisdescribeAudio {}
+  expect save_run("old", :try, () => {}) fails WouldMisdescribeAudio {}
   expect io.list_names("out") == [kind.file.finished]
 }
 
 test "long lists are compared to their last byte" {
   label = "x".repeat(2 * compare_bytes)
-  save_run(label, :raw, () => {})
-  save_run(label, none, () => {})
+  save_run(label, :full(:raw), () => {})
+  save_run(label, :try, () => {})
 
   var list = io.read("out/takes.txt")
   list[each(0, compare_bytes - 1, compare_bytes, list.size - 1)] = '?'
   io.save("out/takes.txt", list)
-  expect save_run(label, none, () => {}) fails WouldMisdescribeAudio {}
+  expect save_run(label, :try, () => {}) fails WouldMisdescribeAudio {}
 }
 
-test "a folder or a link under a result's name stops a list alone, as it does a full run" {
+test "a folder or a link under a result's name stops a try, as it does a full run" {
   io.make_folders("out")
   name = each("condensed.raw", "condensed.wav", "takes.txt")
   if each(true, false) {
@@ -210,7 +213,7 @@ test "a folder or a link under a result's name stops a list alone, as it does a 
     file_details.make_symlink("lost", "out/{name}")
   }
 
-  failures = [some(AudioKind.raw), none].map(kind => {
+  failures = [RunKind.full(:raw), :try].map(kind => {
     save_run("new", kind, () => {}) catch io.Error(e) { return e.text() }
     panic("it's stopped")
   })
@@ -219,10 +222,10 @@ test "a folder or a link under a result's name stops a list alone, as it does a 
 }
 
 test "after a power cut, the earlier list is whole or the new one is" {
-  save_run("old", none, () => {})
+  save_run("old", :try, () => {})
   changes = each(0..=14)
   var is_saved = true
-  save_run("new", none, () => Disk.power_loss_after = changes) catch _ { is_saved = false }
+  save_run("new", :try, () => Disk.power_loss_after = changes) catch _ { is_saved = false }
   has_ended = has_power()
   if changes == 14 { expect is_saved and has_ended }  // So no change was left out.
   Disk.restart(each(0..10))
@@ -238,7 +241,7 @@ test "after a power cut, the earlier list is whole or the new one is" {
 }
 
 test "whichever call fails, one whole list is left and nothing else" {
-  save_run("old", none, () => {})
-  is_saved = is_saved_despite_failure(none, each(0..=most_calls))
+  save_run("old", :try, () => {})
+  is_saved = is_saved_despite_failure(:try, each(0..=most_calls))
   expect holds_only_list(if is_saved { "new" } else { "old" })
 }

@@ -36,6 +36,9 @@ pub data WouldReplaceInput {}
 // A try would change the take list that belongs with the folder's audio.
 pub data WouldMisdescribeAudio {}
 
+// What a save does with the result that's already in the folder.
+type Ending = replace_earlier | keep_earlier
+
 // Has `fill` write the drafts, and puts them in place if it succeeds.
 pub fn save<T: Owned, E>(
   path: Path,
@@ -128,15 +131,32 @@ pub fn save<T: Owned, E>(
   // A run that was killed leaves these behind.
   remove_drafts(folder)
   remove_set_aside(folder)
-  {
-    match kind {
-      :full(audio) => fill_and_publish(folder, audio, fill)
-      :try => fill_and_publish_list(folder, fill)
-    }
-  } catch failure {
+  fill_and_publish(folder, kind, fill) catch failure {
     clean_up(() => remove_drafts(folder))
     fail failure
   }
+}
+
+fn fill_and_publish<T: Owned, E>(
+  folder: io.Folder,
+  kind: RunKind,
+  fill: fn(Outputs) -> T fails E | io.Error,
+) -> T fails E | io.Error | WouldMisdescribeAudio | Stopped {
+  ending = check_folder(folder, kind)
+  drafts = create_drafts(folder, kind)
+  filled = fill(drafts)
+  match ending {
+    :replace_earlier => {
+      sync_drafts(folder, drafts)
+      stopping.ignore_signals_during(() => replace_result(folder, kind))
+    }
+    :keep_earlier => {
+      if not matches_saved_list(folder, drafts.takes) { fail WouldMisdescribeAudio {} }
+      folder.remove(take_list.draft)
+    }
+  }
+
+  filled
 }
 
 fn refuse_to_replace(folder: io.Folder, input: io.Stat) {
@@ -149,51 +169,70 @@ fn refuse_to_replace(folder: io.Folder, input: io.Stat) {
   }
 }
 
-fn fill_and_publish<T: Owned, E>(
-  folder: io.Folder,
-  kind: AudioKind,
-  fill: fn(Outputs) -> T fails E | io.Error,
-) -> T fails E | io.Error | Stopped {
-  check_removable(folder, take_list.finished)
-  for audio in AudioKind.all { check_removable(folder, audio.file.finished) }
-  drafts = Outputs {
-    audio: folder.create_new(kind.file.draft, replacing: replaced_audio(folder, kind)),
-    takes: folder.create_new(take_list.draft, replacing: take_list.finished),
+// Fails if anything in the folder is in this run's way. Otherwise it says how the save will end.
+fn check_folder(folder: io.Folder, kind: RunKind) -> Ending {
+  match kind {
+    :full(audio) => {
+      check_replaceable(folder, kind)
+
+      // `create_new` checks the name that it replaces.
+      refuse_non_file(folder, kind, audio.other())
+    }
+    :try => {
+      for audio in AudioKind.all { refuse_non_file(folder, kind, audio) }
+
+      // The audio has to stay as it is. So if there's any, its take list has to stay too.
+      if has_audio(folder) { return :keep_earlier }
+      check_replaceable(folder, kind)
+    }
   }
 
-  filled = fill(drafts)
+  :replace_earlier
+}
+
+// A pipe or a device only stops a try. A full run removes one as it would earlier audio.
+fn refuse_non_file(folder: io.Folder, kind: RunKind, audio: AudioKind) {
+  name = audio.file.finished
+  found = folder.stat(name) else return
+  match found.kind {
+    :file => {}
+    :folder => fail folder.error(name, :is_folder)
+    :link => fail folder.error(name, :link)
+    else => if kind is :try { fail folder.error(name, :not_file) }
+  }
+}
+
+fn has_audio(folder: io.Folder) -> Bool {
+  for audio in AudioKind.all {
+    if folder.stat(audio.file.finished) is not none { return true }
+  }
+
+  false
+}
+
+// Each draft gets the permissions of the file that it will replace.
+fn create_drafts(folder: io.Folder, kind: RunKind) -> Outputs {
+  Outputs {
+    audio: match kind {
+      :full(audio) =>
+        folder.create_new(audio.file.draft, replacing: earlier_audio(folder, audio).file.finished)
+      :try => none
+    },
+    takes: folder.create_new(take_list.draft, replacing: take_list.finished),
+  }
+}
+
+// Returns the other kind if that's the only audio in the folder.
+fn earlier_audio(folder: io.Folder, audio: AudioKind) -> AudioKind {
+  if folder.stat(audio.other().file.finished) is none { return audio }
+  if folder.stat(audio.file.finished) is none { audio.other() } else { audio }
+}
+
+fn sync_drafts(folder: io.Folder, take drafts: Outputs) {
   Outputs { audio, takes } = take drafts
   if take audio is some(file) { sync_and_close(file) }
   sync_and_close(takes)
   folder.sync()  // Syncing a file doesn't save its name.
-
-  stopping.ignore_signals_during(() => replace_result(folder, :full(kind)))
-  filled
-}
-
-// The audio has to stay as it is. So if there's any, its take list has to stay too.
-fn fill_and_publish_list<T: Owned, E>(
-  folder: io.Folder,
-  fill: fn(Outputs) -> T fails E | io.Error,
-) -> T fails E | io.Error | WouldMisdescribeAudio | Stopped {
-  (has_raw, has_wav) = (has_audio(folder, :raw), has_audio(folder, :wav))
-  if not (has_raw or has_wav) { check_removable(folder, take_list.finished) }
-  drafts = Outputs {
-    audio: none,
-    takes: folder.create_new(take_list.draft, replacing: take_list.finished),
-  }
-
-  filled = fill(drafts)
-  if has_raw or has_wav {
-    if not matches_saved_list(folder, drafts.takes) { fail WouldMisdescribeAudio {} }
-    folder.remove(take_list.draft)
-    return filled
-  }
-
-  sync_and_close(take drafts.takes)
-  folder.sync()
-  stopping.ignore_signals_during(() => replace_result(folder, :try))
-  filled
 }
 
 // Any of the earlier files may turn out to be locked. So they're only renamed, which can be undone,
@@ -247,26 +286,21 @@ fn move_if_there(folder: io.Folder, from: Str, to: Str) {
   if folder.stat(from) is not none { folder.rename(from, to) }
 }
 
-// Fails if the system already denies this file's removal. That has to be known before there are
-// drafts, since an append-only folder would take them and never let them go.
-//
+// Fails if the system already denies the removal of a file that this run would replace. That has to
+// be known before there are drafts, since an append-only folder would take them and never let them
+// go.
+fn check_replaceable(folder: io.Folder, kind: RunKind) {
+  check_removable(folder, take_list.finished)
+  if kind is :try { return }
+  for audio in AudioKind.all { check_removable(folder, audio.file.finished) }
+}
+
 // This asks to remove the file as a folder, which can't succeed. Linux checks the right to remove a
 // name before it checks its kind. `Folder.remove_folder_if_empty` would hide the denial.
 fn check_removable(folder: io.Folder, name: Str) {
   if folder.stat(name)?.kind != :file { return }
   if FileControl.remove_folder_in(folder.handle, name) is :failed(:denied) {
     fail folder.error(name, :denied)
-  }
-}
-
-// Anything but a file under this name stops a run, as it does one that saves audio.
-fn has_audio(folder: io.Folder, kind: AudioKind) -> Bool {
-  found = folder.stat(kind.file.finished) else return false
-  match found.kind {
-    :file => true
-    :folder => fail folder.error(kind.file.finished, :is_folder)
-    :link => fail folder.error(kind.file.finished, :link)
-    else => fail folder.error(kind.file.finished, :not_file)
   }
 }
 
@@ -285,17 +319,6 @@ fn matches_saved_list(folder: io.Folder, draft: io.File) -> Bool {
   }
 
   true
-}
-
-// Returns the name of the earlier audio, whose permissions the new audio keeps. As `create_new`
-// does for the name that it's given, it refuses a link or a folder while the earlier result is
-// whole.
-fn replaced_audio(folder: io.Folder, kind: AudioKind) -> Str {
-  other = kind.other().file.finished
-  found = folder.stat(other) else return kind.file.finished
-  if found.kind is :folder { fail folder.error(other, :is_folder) }
-  if found.kind is :link { fail folder.error(other, :link) }
-  if folder.stat(kind.file.finished) is none { other } else { kind.file.finished }
 }
 
 spec fn is_draft(name: Str) -> Bool {

@@ -27,9 +27,9 @@ fn after_old_run() -> (AudioKind, AudioKind) {
 // Says whether a result is whole, and has no other audio beside it.
 fn holds(label: Str, kind: AudioKind) -> Bool {
   io.list_names("out").filter(name => not name.ends_with(".partial"))
-      == [kind.file.finished, take_list.finished]
+      == [kind.file.finished, takes_file.finished]
     and io.read_text("out/{kind.file.finished}") == "{label} audio"
-    and io.read_text("out/{take_list.finished}") == "{label} takes"
+    and io.read_text("out/{takes_file.finished}") == "{label} takes"
 }
 
 fn holds_only(label: Str, kind: AudioKind) -> Bool {
@@ -84,12 +84,12 @@ test "after a power cut, the earlier result is whole or both new files are" {
 
   if is_saved {
     expect if has_ended { holds_only("new", kind) } else { holds("new", kind) }
-  } else if io.exists("out/{take_list.finished}") {
+  } else if io.exists("out/{takes_file.finished}") {
     expect holds("old", old_kind) or holds("new", kind)
   } else {
     audio = if io.exists("out/{kind.file.draft}") { kind.file.draft } else { kind.file.finished }
     expect io.read_text("out/{audio}") == "new audio"
-    expect io.read_text("out/{take_list.draft}") == "new takes"
+    expect io.read_text("out/{takes_file.draft}") == "new takes"
   }
 }
 
@@ -163,8 +163,8 @@ test "a recording that's linked into the folder is never changed" {
 }
 
 fn holds_only_list(label: Str) -> Bool {
-  io.list_names("out") == [take_list.finished]
-    and io.read_text("out/{take_list.finished}") == "{label} takes"
+  io.list_names("out") == [takes_file.finished]
+    and io.read_text("out/{takes_file.finished}") == "{label} takes"
 }
 
 test "a try replaces an earlier one, keeps its permissions, and clears away every draft" {
@@ -231,12 +231,12 @@ test "after a power cut, the earlier list is whole or the new one is" {
   Disk.restart(each(0..10))
 
   if is_saved {
-    if not has_ended { io.remove("out/{take_list.aside}") }
+    if not has_ended { io.remove("out/{takes_file.aside}") }
     expect holds_only_list("new")
-  } else if io.exists("out/{take_list.finished}") {
-    expect io.read_text("out/{take_list.finished}") is "old takes" | "new takes"
+  } else if io.exists("out/{takes_file.finished}") {
+    expect io.read_text("out/{takes_file.finished}") is "old takes" | "new takes"
   } else {
-    expect io.read_text("out/{take_list.draft}") == "new takes"
+    expect io.read_text("out/{takes_file.draft}") == "new takes"
   }
 }
 

@@ -8,11 +8,12 @@ import ./markers { TakeList }
 import ./output_folder { AudioKind, RunKind, WouldMisdescribeAudio, WouldReplaceInput }
 import ./pass { BlockFrames, Job, Threads }
 import ./pcm { Channels, Decibels, Encoding }
+import ./recording { Extent }
 import ./stopping { Stopped }
 import ./tally { Totals }
 import ./timecode { Rate }
-import ./wav_format { BadFormat, Format }
-import ./wav_reader { Damage, Extent, FormatChunk, OtherFormat, Wav }
+import ./wav_format { BadFormat, Format, FormatChunk }
+import ./wav_reader { Damage, OtherFormat, Wav }
 import ./wav_writer
 
 // A file only gets its final name while the signals to stop are ignored.

@@ -5,6 +5,7 @@
 //    4  frames in a second                                 18  valid bits         24  a GUID
 //    8  bytes in a second
 import ./pcm { Channels, Encoding }
+import ./recording { Extent }
 import ./timecode { Rate }
 
 const plain_bytes = 16
@@ -19,6 +20,9 @@ pub const extensible_bytes = 40
 const guid_suffix: [u8; 14] = [0, 0, 0, 0, 0x10, 0, 0x80, 0, 0, 0xaa, 0, 0x38, 0x9b, 0x71]
 
 pub data Format { encoding: Encoding, channels: Channels, rate: Rate }
+
+// A whole body. It can be of any size, so what wasn't parsed is left in the file.
+pub data FormatChunk { head: List<u8>, rest: Extent = Extent { start: 0, size: 0 } }
 
 pub type BadFormat =
   | too_short
@@ -47,6 +51,8 @@ pub BadFormat is Shown {
 }
 
 pub fn Format.frame_bytes(self) -> Size { @encoding.sample_bytes * @channels }
+
+pub fn FormatChunk.size(self) -> Size { @head.size + @rest.size }
 
 // Says whether a chunk's body gives this format, with a frame size that fits it.
 pub spec fn describes(body: [u8], format: Format) -> Bool {

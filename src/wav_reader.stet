@@ -1,16 +1,11 @@
 // Finds a WAV's format and its audio, by stepping from one chunk's header to the next.
 import io
+import ./recording { Extent, read_bytes }
 import ./riff { chunk_header_bytes, ds64_bytes, padded, signature_bytes }
 import ./stopping
-import ./wav_format { Format }
+import ./wav_format { Format, FormatChunk }
 
 const wave64_signature = concat(["riff", [0x2e, 0x91, 0xcf, 0x11, 0xa5, 0xd6, 0x28, 0xdb]])
-
-// A stretch of the recording, in bytes.
-pub data Extent { start: Size, size: Size }
-
-// The body of a `fmt ` chunk. It can be of any size, so what wasn't parsed is left in the file.
-pub data FormatChunk { head: List<u8>, rest: Extent = Extent { start: 0, size: 0 } }
 
 pub data Wav { format: Format, format_chunk: FormatChunk, audio: Extent }
 
@@ -45,10 +40,6 @@ pub Damage is Shown {
     }
   }
 }
-
-pub fn Extent.end(self) -> Size { @start + @size }
-
-pub fn FormatChunk.size(self) -> Size { @head.size + @rest.size }
 
 // Returns none if the file is raw.
 pub fn read_wav(input: io.File, file_bytes: Size) -> Wav? {
@@ -255,15 +246,4 @@ fn read_format(input: io.File, body: Extent) -> (Format, FormatChunk) {
   head = read_bytes(input, body.start, min(body.size, wav_format.extensible_bytes))
   rest = Extent { start: body.start + head.size, size: body.size - head.size }
   (wav_format.parse(head), FormatChunk { head, rest })
-}
-
-// Reads bytes that the file's size says are there.
-pub fn read_bytes(input: io.File, at: Size, size: Size) -> List<u8> {
-  claim never uses files except [io.File.read_exact]
-  claim before io.File.read_exact(_, from, count) { from == at and count == size }
-  claim if succeeds {
-    last io.File.read_exact returned some(bytes) and result == bytes and result.size == size
-  }
-
-  input.read_exact(at, size) else fail input.error(:changed)
 }

@@ -10,9 +10,10 @@
 // file keeps the room for a `ds64` chunk as `JUNK`, as EBU Tech 3306 advises.
 import io
 import ./markers { TakeList }
+import ./recording
 import ./riff { chunk_header, chunk_header_bytes, ds64_bytes, padded, signature_bytes }
 import ./stopping
-import ./wav_reader { FormatChunk }
+import ./wav_format { FormatChunk }
 
 const opening_bytes = signature_bytes + chunk_header_bytes + ds64_bytes
 
@@ -42,12 +43,12 @@ pub fn finish(
   spec end = start + frames * frame_bytes
 
   // It never writes over the audio, and it reads only the take list and the rest of the fmt chunk.
-  claim never uses files except [io.File.write_at, wav_reader.read_bytes, markers.write]
+  claim never uses files except [io.File.write_at, recording.read_bytes, markers.write]
   claim before io.File.write_at(target, at, bytes) {
     target.name == file.name and (at + bytes.size <= start or at >= end)
   }
 
-  claim before wav_reader.read_bytes(_, at, size) {
+  claim before recording.read_bytes(_, at, size) {
     format.rest.start <= at and at + size <= format.rest.start + format.rest.size
   }
 
@@ -102,7 +103,7 @@ fn write_format(input: io.File, file: io.File, format: FormatChunk) {
   start = opening_bytes + chunk_header_bytes
   for done in 0..format.rest.size by copy_bytes {
     size = min(copy_bytes, format.rest.size - done)
-    piece = wav_reader.read_bytes(input, format.rest.start + done, size)
+    piece = recording.read_bytes(input, format.rest.start + done, size)
     file.write_at(start + format.head.size + done, piece)
     stopping.checkpoint()
   }

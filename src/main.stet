@@ -9,11 +9,12 @@ import ./output_folder { AudioKind, RunKind, WouldMisdescribeAudio, WouldReplace
 import ./pass { BlockFrames, Job, Threads }
 import ./pcm { Channels, Decibels, Encoding }
 import ./recording { Extent }
+import ./signatures { OtherFormat }
 import ./stopping { Stopped }
 import ./tally { Totals }
 import ./timecode { Rate }
 import ./wav_format { BadFormat, Format, FormatChunk }
-import ./wav_reader { Damage, OtherFormat, Wav }
+import ./wav_reader { Damage, Wav }
 import ./wav_writer
 
 // A file only gets its final name while the signals to stop are ignored.

@@ -2,18 +2,13 @@
 import io
 import ./recording { Extent, read_bytes }
 import ./riff { chunk_header_bytes, ds64_bytes, padded, signature_bytes }
+import ./signatures { Container, is_wav_at, is_wav_name, read_signature }
 import ./stopping
 import ./wav_format { Format, FormatChunk }
 
-const wave64_signature = concat(["riff", [0x2e, 0x91, 0xcf, 0x11, 0xa5, 0xd6, 0x28, 0xdb]])
-
 pub data Wav { format: Format, format_chunk: FormatChunk, audio: Extent }
 
-type Container = riff | rf64  // BW64 is RF64 under another name.
 data Chunk { name: Text, body: Extent }
-
-// The recording is an audio file, but neither a WAV nor raw samples.
-pub data OtherFormat { name: Text }
 
 pub type Damage =
   | no_chunk_at(Size)
@@ -41,7 +36,8 @@ pub Damage is Shown {
   }
 }
 
-// Returns none if the file is raw.
+// Returns none if the file is raw. It fails with OtherFormat if the file is in another known
+// format, such as AIFF or FLAC, and with Damage or BadFormat if it's a WAV that can't be used.
 pub fn read_wav(input: io.File, file_bytes: Size) -> Wav? {
   claim if succeeds { (result is none) == (last read_signature returned none) }
 
@@ -137,48 +133,6 @@ spec fn has_no_chunk(name: Str) -> Bool {
 
 spec fn is_only_format(format: (Format, FormatChunk)) -> Bool {
   last read_format(_, body) returned found and found == format and is_only_chunk("fmt ", body)
-}
-
-fn read_signature(input: io.File, file_bytes: Size) -> Container? {
-  claim never uses files except [read_bytes]
-  claim before read_bytes(_, at, size) { at == 0 and size == min(file_bytes, 12) }
-  claim if succeeds and file_bytes >= 12 {
-    last read_bytes returned first
-      and (result is some(:riff)) == (first[..4] == "RIFF" and first[8..] == "WAVE")
-      and (result is some(:rf64))
-        == ((first[..4] == "RF64" or first[..4] == "BW64") and first[8..] == "WAVE")
-  }
-
-  signature = read_bytes(input, 0, min(file_bytes, signature_bytes))
-  if other_format(signature) is some(name) { fail OtherFormat { name } }
-  if signature.slice(8, 12) != "WAVE" or not is_wav_name(signature[..4]) { return none }
-  if signature[..4] == "RIFF" { :riff } else { :rf64 }
-}
-
-// A short file's signature has fewer than 12 bytes.
-fn other_format(signature: [u8]) -> Text? {
-  form = signature.slice(8, 12)
-  if signature.starts_with("FORM") and (form == "AIFF" or form == "AIFC") { return "AIFF" }
-  if signature.starts_with("RIFX") and form == "WAVE" { return "RIFX" }
-  if signature == wave64_signature { return "Wave64" }
-  if signature.starts_with("caff") { return "CAF" }
-  if signature.starts_with("fLaC") { return "FLAC" }
-  none
-}
-
-fn is_wav_name(name: [u8]) -> Bool { name == "RIFF" or name == "RF64" or name == "BW64" }
-
-// It reads the name first, since what follows any other name may be audio.
-fn is_wav_at(input: io.File, at: Size, file_bytes: Size) -> Bool {
-  claim never uses files except [read_bytes]
-  claim before read_bytes(_, from, size) {
-    size == 4
-      and (from == at or (from == at + 8 and last read_bytes returned name and is_wav_name(name)))
-  }
-
-  file_bytes - at >= signature_bytes
-    and is_wav_name(read_bytes(input, at, 4))
-    and read_bytes(input, at + 8, 4) == "WAVE"
 }
 
 // `long_size` is the audio's size from `ds64`, if there has been one.

@@ -8,6 +8,9 @@ import ./wav_format { Format, FormatChunk }
 
 pub data Wav { format: Format, format_chunk: FormatChunk, audio: Extent }
 
+// The bytes where a chunk should begin, which may turn out not to be one.
+data Header { at: Size, bytes: List<u8> } where bytes.size == chunk_header_bytes
+
 data Chunk { name: Text, body: Extent }
 
 pub type Damage =
@@ -42,15 +45,18 @@ pub fn read_wav(input: io.File, file_bytes: Size) -> Wav? {
   claim if succeeds { (result is none) == (last read_signature returned none) }
 
   // It takes the chunks in turn, from the signature to the end of the file.
-  claim before read_chunk(_, at, _, long, kind) {
-    at == next_chunk_start()
+  claim before read_header(_, at, _) { at == next_chunk_start() }
+  claim before parse_chunk(header, _, long, kind) {
+    last read_header returned latest
+      and header == latest
+      and header.at == next_chunk_start()
       and last read_signature returned found
       and found == kind
       and (long is none or last read_long_size returned size and long == size)
   }
 
   claim if succeeds and result is not none {
-    last read_chunk returned final and final.body.end() <= file_bytes <= next_chunk_start()
+    last parse_chunk returned final and final.body.end() <= file_bytes <= next_chunk_start()
   }
 
   // The audio is all of the one data chunk, and the format is that of the one fmt chunk.
@@ -66,20 +72,30 @@ pub fn read_wav(input: io.File, file_bytes: Size) -> Wav? {
   }
 
   // It reads no body but those of fmt and ds64, apart from a look at where a WAV may begin.
-  claim never uses files except [read_signature, read_chunk, read_format, read_long_size, is_wav_at]
-  claim before is_wav_at(_, at, _) { last read_chunk returned chunk and at == chunk.body.end() }
+  claim never uses files except [
+    read_signature,
+    read_header,
+    read_format,
+    read_long_size,
+    is_wav_at,
+  ]
+  claim before is_wav_at(_, at, _) { last parse_chunk returned chunk and at == chunk.body.end() }
   claim before read_format(_, body) { is_latest_chunk("fmt ", body) }
   claim before read_long_size(_, body) { is_latest_chunk("ds64", body) }
 
   container = try read_signature(input, file_bytes)
   var format: (Format, FormatChunk)? = none, long_size: u64? = none, audio: Extent? = none
-  var at: Size = signature_bytes
+  var previous_end: Size = signature_bytes, at: Size = signature_bytes
   while at < file_bytes {
     invariant if audio is some(body) { is_only_chunk("data", body) } else { has_no_chunk("data") }
     invariant if format is some(parsed) { is_only_format(parsed) } else { has_no_chunk("fmt ") }
     invariant has_no_chunk("RIFF") and has_no_chunk("RF64") and has_no_chunk("BW64")
+    invariant previous_end == at
+      or last parse_chunk returned previous and previous_end == previous.body.end()
 
-    chunk = read_chunk(input, at, file_bytes, long_size, container)
+    header = read_header(input, at, file_bytes)
+    refuse_joined_wav(input, previous_end, header, file_bytes)
+    chunk = parse_chunk(header, file_bytes, long_size, container)
     if chunk.name == "fmt " {
       if format is not none { fail Damage.repeated("fmt") }
       format = read_format(input, chunk.body)
@@ -92,11 +108,7 @@ pub fn read_wav(input: io.File, file_bytes: Size) -> Wav? {
       audio = chunk.body
     }
 
-    // A WAV may end without its pad byte, and then one that's joined on begins in that place.
-    if chunk.body.size % 2 == 1 and is_wav_at(input, chunk.body.end(), file_bytes) {
-      fail Damage.joined_at(chunk.body.end())
-    }
-
+    previous_end = chunk.body.end()
     at = chunk.body.start + padded(chunk.body.size)
     stopping.checkpoint()
   }
@@ -111,7 +123,7 @@ pub fn read_wav(input: io.File, file_bytes: Size) -> Wav? {
 }
 
 spec fn next_chunk_start() -> Int {
-  if last read_chunk returned latest {
+  if last parse_chunk returned latest {
     latest.body.start + latest.body.size + latest.body.size % 2
   } else {
     12
@@ -119,56 +131,65 @@ spec fn next_chunk_start() -> Int {
 }
 
 spec fn is_latest_chunk(name: Str, body: Extent) -> Bool {
-  last read_chunk returned chunk and chunk.name == name and chunk.body == body
+  last parse_chunk returned chunk and chunk.name == name and chunk.body == body
 }
 
 spec fn is_only_chunk(name: Str, body: Extent) -> Bool {
-  (any read_chunk returned chunk { chunk.name == name })
-    and every read_chunk returned chunk { chunk.name != name or chunk.body == body }
+  (any parse_chunk returned chunk { chunk.name == name })
+    and every parse_chunk returned chunk { chunk.name != name or chunk.body == body }
 }
 
 spec fn has_no_chunk(name: Str) -> Bool {
-  every read_chunk returned chunk { chunk.name != name }
+  every parse_chunk returned chunk { chunk.name != name }
 }
 
 spec fn is_only_format(format: (Format, FormatChunk)) -> Bool {
   last read_format(_, body) returned found and found == format and is_only_chunk("fmt ", body)
 }
 
-// `long_size` is the audio's size from `ds64`, if there has been one.
-fn read_chunk(
-  input: io.File,
-  at: Size,
-  file_bytes: Size,
-  long_size: u64?,
-  container: Container,
-) -> Chunk {
+fn read_header(input: io.File, at: Size, file_bytes: Size) -> Header {
   claim never uses files except [read_bytes]
   claim before read_bytes(_, from, size) { from == at and size == 8 }
   claim if succeeds {
-    last read_bytes returned header
-      and result.name.bytes == header[..4]
-      and (every byte in header[..4] { 0x20 <= byte <= 0x7e })
-      and result.body.start == at + 8
-      and if result.name == "data" and container is :rf64 {
-        long_size == result.body.size
-      } else {
-        header.le32(4) == result.body.size
-      }
+    last read_bytes returned bytes and result == Header { at, bytes }
   }
 
   if file_bytes - at < chunk_header_bytes { fail Damage.no_chunk_at(at) }
-  header = read_bytes(input, at, chunk_header_bytes)
-  if not header[..4].all(byte => byte is ' '..='~') { fail Damage.no_chunk_at(at) }
-  if is_wav_name(header[..4]) { fail Damage.joined_at(at) }
-  name = header[..4].utf8() else panic("printable ASCII is text")
+  Header { at, bytes: read_bytes(input, at, chunk_header_bytes) }
+}
+
+// A WAV that was joined on begins where the next chunk would. Or it begins a byte earlier, since
+// the first WAV may have ended without its pad byte.
+fn refuse_joined_wav(input: io.File, previous_end: Size, next: Header, file_bytes: Size) {
+  if previous_end < next.at and is_wav_at(input, previous_end, file_bytes) {
+    fail Damage.joined_at(previous_end)
+  }
+
+  if is_wav_name(next.bytes[..4]) { fail Damage.joined_at(next.at) }
+}
+
+// `long_size` is the audio's size from `ds64`, if there has been one.
+fn parse_chunk(header: Header, file_bytes: Size, long_size: u64?, container: Container) -> Chunk {
+  claim if succeeds {
+    result.name.bytes == header.bytes[..4]
+      and (every byte in header.bytes[..4] { 0x20 <= byte <= 0x7e })
+      and result.body.start == header.at + 8
+      and if result.name == "data" and container is :rf64 {
+        long_size == result.body.size
+      } else {
+        header.bytes.le32(4) == result.body.size
+      }
+  }
+
+  if not header.bytes[..4].all(byte => byte is ' '..='~') { fail Damage.no_chunk_at(header.at) }
+  name = header.bytes[..4].utf8() else panic("printable ASCII is text")
   size: u64 = if name == "data" and container is :rf64 {
     long_size else fail Damage.data_too_early("ds64")
   } else {
-    header.load_le32(4)
+    header.bytes.load_le32(4)
   }
 
-  start = at + chunk_header_bytes
+  start = header.at + chunk_header_bytes
   if size > u64(file_bytes - start) { fail Damage.cut_short(name.trim()) }
   Chunk { name, body: Extent { start, size: Size(size) } }
 }

@@ -115,9 +115,8 @@ fn plan(options: Options, source: Source, file_bytes: Size) -> Job {
   bytes = source.audio.size
   if bytes % rule.frame_bytes != 0 { fail Refusal.partial_frame(bytes, rule.frame_bytes) }
   Job {
-    frames: bytes / rule.frame_bytes,
-    bytes_before: source.audio.start,
-    bytes_after: file_bytes - source.audio.end(),
+    audio: source.audio,
+    file_bytes,
     header_bytes: source.format_chunk.map(chunk => wav_writer.header_bytes(chunk)) else 0,
     rule,
     rate,
@@ -146,19 +145,17 @@ fn condense(options: Options) -> Text {
 
   // A pass is given just a WAV's audio, in the WAV's format, or else the whole of a raw file.
   claim before pass.run(job, _, _) {
-    (start, size) = (job.bytes_before, job.frames * job.rule.frame_bytes)
     last wav_reader.read_wav(_, file_bytes) returned found
-      and start + size + job.bytes_after == file_bytes
+      and job.file_bytes == file_bytes
       and if found is some(wav) {
-        start == wav.audio.start
-          and size == wav.audio.size
+        job.audio == wav.audio
           and job.rate == wav.format.rate
           and last Rule.new(encoding, channels, _, _) returned rule
           and rule == job.rule
           and encoding == wav.format.encoding
           and channels == wav.format.channels
       } else {
-        size == file_bytes
+        job.audio == Extent { start: 0, size: file_bytes }
       }
   }
 

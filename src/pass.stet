@@ -4,6 +4,7 @@ import io
 import tasks
 import ./block { Rule, are_ended_takes, scan_fits_tape, uncut_frames }
 import ./board { Board, Ring }
+import ./recording { Extent }
 import ./stopping
 import ./take_list { Layout }
 import ./tally { Take, Tally, Totals }
@@ -18,18 +19,23 @@ pub type BlockFrames = Int where it >= 1
 pub type Threads = Int where 1 <= it <= 256  // The runtime starts no more.
 
 pub data Job {
-  frames: Size,
-  bytes_before: Size = 0,  // What the recording has before its samples, which isn't audio.
-  bytes_after: Size = 0,   // The same after them.
+  audio: Extent,           // Where the samples lie in the recording.
+  file_bytes: Size,        // The size of the whole recording.
   header_bytes: Size = 0,  // The room to leave at the start of the condensed file.
   rule: Rule,
   rate: Rate,
   block_frames: BlockFrames,
   threads: Threads,
   sync_bytes: BatchBytes,
+} where audio.size % rule.frame_bytes == 0, audio.start + audio.size <= file_bytes
+
+pub fn Job.frames(self) -> Size {
+  claim result * @rule.frame_bytes == @audio.size
+
+  @audio.size / @rule.frame_bytes
 }
 
-pub fn Job.layout(self) -> Layout { Layout(@frames, @rate) }
+pub fn Job.layout(self) -> Layout { Layout(@frames(), @rate) }
 
 // Empty files for the take list and, if they're wanted, the condensed samples.
 pub data Outputs { audio: io.File?, takes: io.File }
@@ -39,7 +45,7 @@ type Pass { job: Job, layout: Layout, input: read io.File, outputs: read Outputs
 pub fn run(job: Job, input: io.File, outputs: Outputs) -> Totals {
   // The board has just the recording's blocks, and its size depends only on the threads.
   claim before Ring.new(count, window) {
-    (count - 1) * job.block_frames < job.frames <= count * job.block_frames
+    (count - 1) * job.block_frames < job.frames() <= count * job.block_frames
       and window <= 4 * job.threads
   }
 
@@ -53,12 +59,10 @@ pub fn run(job: Job, input: io.File, outputs: Outputs) -> Totals {
 
   // Only the workers read samples or write audio.
   claim never uses files except [Pass.work, io.File.sync, check_ends_at, Pass.finish]
-  claim before check_ends_at(_, end) {
-    end == job.bytes_before + job.frames * job.rule.frame_bytes + job.bytes_after
-  }
+  claim before check_ends_at(_, end) { end == job.file_bytes }
 
   pass = Pass { job, layout: job.layout(), input, outputs }
-  blocks = job.frames.ceil_div(job.block_frames)
+  blocks = job.frames().ceil_div(job.block_frames)
   with Board = Ring(blocks, window_per_thread * job.threads), Backlog = Counter(job.sync_bytes) {
     _ = tasks.all(
       () => pass.run_workers(),
@@ -67,9 +71,9 @@ pub fn run(job: Job, input: io.File, outputs: Outputs) -> Totals {
       },
     )
 
-    check_ends_at(input, job.bytes_before + job.frames * job.rule.frame_bytes + job.bytes_after)
+    check_ends_at(input, job.file_bytes)
     totals = board.final_tally().finish(job.rule.minimum)
-    if totals.kept + totals.removed != job.frames { panic("every frame is kept or removed") }
+    if totals.kept + totals.removed != job.frames() { panic("every frame is kept or removed") }
     pass.finish(totals)
     totals
   }
@@ -82,7 +86,7 @@ fn Pass.run_workers(self) {
 
 fn Pass.work(self) {
   spec block_bytes = @job.block_frames * @job.rule.frame_bytes
-  spec samples_end = @job.bytes_before + @job.frames * @job.rule.frame_bytes
+  spec samples_end = @job.audio.start + @job.audio.size
 
   // It reads each block that it claims, once, and nothing else.
   claim never uses files except [read_fully, Pass.condense_block]
@@ -90,13 +94,13 @@ fn Pass.work(self) {
     read_fully.calls.size < board.claim_block.calls.size
       and file.name == @input.name
       and last board.claim_block returned some(index)
-      and at == @job.bytes_before + index * block_bytes
+      and at == @job.audio.start + index * block_bytes
       and at + into.size == min(at + block_bytes, samples_end)
   }
 
   claim before Pass.condense_block(_, index, samples) {
     last read_fully(_, at, filled) returned _
-      and at == @job.bytes_before + index * block_bytes
+      and at == @job.audio.start + index * block_bytes
       and filled == samples
   }
 
@@ -110,16 +114,17 @@ fn Pass.work(self) {
       and last board.claim_block returned none
   }
 
+  frames = @job.frames()
   var buffer = List<u8>()
   while board.claim_block() is some(index) {
     // A worker holds one block at most, whatever the minimum.
     invariant buffer.size <= block_bytes
 
     start = index * @job.block_frames
-    size = min(@job.block_frames, @job.frames - start) * @job.rule.frame_bytes
+    size = min(@job.block_frames, frames - start) * @job.rule.frame_bytes
     buffer.grow_to(size, 0)
     edit samples = buffer[..size]
-    read_fully(@input, @job.bytes_before + start * @job.rule.frame_bytes, edit samples)
+    read_fully(@input, @job.audio.start + start * @job.rule.frame_bytes, edit samples)
     @condense_block(index, edit samples)
     board.finish_block(index)
     stopping.checkpoint()

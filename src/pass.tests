@@ -13,9 +13,20 @@ fn condense_tape(
   threads: Threads = 3,
   reported_frames: Size? = none,
 ) -> Totals {
-  rule = Rule(:s16, 2, -60.0, minimum)
-  frames = reported_frames else (Fs.files["tape"].size / rule.frame_bytes)
-  run_job(Job { frames, rule, rate: 1000, block_frames, threads, sync_bytes: 12 })
+  size = reported_frames.map(frames => 4 * frames) else Fs.files["tape"].size
+  run_job(raw_job(size, minimum, block_frames, threads))
+}
+
+fn raw_job(size: Size, minimum: Minimum, block_frames: BlockFrames, threads: Threads = 3) -> Job {
+  Job {
+    audio: Extent { start: 0, size },
+    file_bytes: size,
+    rule: Rule(:s16, 2, -60.0, minimum),
+    rate: 1000,
+    block_frames,
+    threads,
+    sync_bytes: 12,
+  }
 }
 
 fn run_job(job: Job) -> Totals {
@@ -51,8 +62,7 @@ test "with no file for the audio, it gives the same list and totals, and writes 
 ) {
   loud = model.expand(runs)
   Fs.files["tape"] = model.recording(loud)
-  rule = Rule(:s16, 2, -60.0, minimum)
-  job = Job { frames: loud.size, rule, rate: 1000, block_frames, threads: 3, sync_bytes: 12 }
+  job = raw_job(4 * loud.size, minimum, block_frames)
   outputs = Outputs { audio: none, takes: io.create_new("list", none) }
   totals = simulate(only: [], () => run(job, io.open("tape"), outputs))
 
@@ -73,15 +83,10 @@ test "what surrounds the samples isn't audio, and the header's room is left blan
   loud = model.expand(runs)
   Fs.files["tape"] = before + model.recording(loud) + after
   job = Job {
-    frames: loud.size,
-    bytes_before: before.size,
-    bytes_after: after.size,
+    ..raw_job(0, minimum, block_frames),
+    audio: Extent { start: before.size, size: 4 * loud.size },
+    file_bytes: Fs.files["tape"].size,
     header_bytes,
-    rule: Rule(:s16, 2, -60.0, minimum),
-    rate: 1000,
-    block_frames,
-    threads: 3,
-    sync_bytes: 12,
   }
 
   _ = simulate(only: [], () => run_job(job))

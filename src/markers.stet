@@ -71,7 +71,7 @@ fn TakeList.encode(self, first: Size, end: Size) -> (List<u8>, List<u8>) {
   require first <= end
   claim if succeeds { result.0.size == (end - first) * point_bytes }
 
-  (lines, width) = (@read_lines(first, end), @layout.offset(0))
+  (lines, width) = (@read_lines(first, end), @layout.line_bytes())
   var points = List<u8>(), labels = List<u8>()
   for i in 0..end - first {
     entry = @parse(lines[i * width..(i + 1) * width])

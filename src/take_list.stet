@@ -17,15 +17,22 @@ pub fn Layout.new(recording_frames: Size, rate: Rate) -> Layout {
   Layout { rate, cell_width: widest + 1 }
 }
 
+// Every line has this length, including the header.
+pub fn Layout.line_bytes(self) -> Size {
+  claim result == @plain_line_bytes()
+
+  headings.size * @cell_width + 1
+}
+
 // Returns the offset of a take's line, which is also the size of a list of that many takes.
 pub fn Layout.offset(self, index: Size) -> Size {
-  claim result == (1 + index) * @line_bytes()
+  claim result == (1 + index) * @plain_line_bytes()
 
-  (1 + index) * (headings.size * @cell_width + 1)
+  (1 + index) * @line_bytes()
 }
 
 pub fn Layout.header(self) -> Text {
-  claim result.size == @offset(0)
+  claim result.size == @plain_line_bytes()
 
   var text = ""
   for heading in headings { @add_cell(edit text, heading) }
@@ -34,12 +41,14 @@ pub fn Layout.header(self) -> Text {
 
 pub fn Layout.lines(self, takes: [Take]) -> Text {
   // Each line fills just its own place, and begins with its take's numbers.
-  claim result.size == takes.size * @line_bytes()
-  claim every i, row in takes { appears_at(result, @number_cells(row), i * @line_bytes()) }
+  claim result.size == takes.size * @plain_line_bytes()
+  claim every i, row in takes {
+    appears_at(result, @number_cells(row), i * @plain_line_bytes())
+  }
 
   var text = ""
   for done, row in takes {
-    invariant text.size == done * @line_bytes()
+    invariant text.size == done * @plain_line_bytes()
 
     for number in [row.index + 1, row.source_start, row.output_start, row.frames] {
       @add_cell(edit text, "{number}")
@@ -57,7 +66,7 @@ pub fn Layout.lines(self, takes: [Take]) -> Text {
 
 // Returns none if this isn't a take's line.
 pub fn Layout.parse(self, line: [u8]) -> Entry? {
-  if line.size != @offset(0) { return none }
+  if line.size != @line_bytes() { return none }
   Entry {
     number: try Size.of(try @cell(line, 0).parse_digits(10)),
     output_start: try Size.of(try @cell(line, 2).parse_digits(10)),
@@ -77,7 +86,8 @@ fn Layout.add_cell(self, edit text: Text, cell: Str) {
   text.add(cell)
 }
 
-pub spec fn Layout.line_bytes(self) -> Int { 6 * @cell_width + 1 }
+// What the claims take for the length of a line: six cells and a newline.
+pub spec fn Layout.plain_line_bytes(self) -> Int { 6 * @cell_width + 1 }
 
 spec fn Layout.number_cells(self, row: Take) -> [u8] {
   @padded(signed_decimal(row.index + 1))
@@ -104,6 +114,7 @@ test "the largest values fit their columns" (frames: Size, rate: Rate) {
   widest = Take { index: max(frames - 1, 0), source_start: frames, output_start: frames, frames }
   expect layout.header().size == layout.offset(0)
   expect layout.lines([widest]).size == layout.offset(1) - layout.offset(0)
+  expect layout.lines([widest]).size == layout.line_bytes()
   expect layout.lines([widest]).words().count() == 6
 }
 

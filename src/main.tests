@@ -31,6 +31,30 @@ fn with_tool(scene: fn()) {
   scenarios.run(main, autostart: false, files: [("tape", tape), ("reel", reel)], scene)
 }
 
+fn samples_of(levels: [Int], bytes: Size) -> List<u8> {
+  levels.flat_map(level => number(level, bytes))
+}
+
+// One channel at ten frames a second.
+fn slow_format(bits: Int) -> List<u8> { chunk("fmt ", plain_format(1, bits, 1, 10)) }
+
+// Ten frames of 24 bits. The sizes that its ds64 stands in for are 0x7f7f7f7f.
+fn bw64_reel() -> List<u8> {
+  (loud, unused) = (0x40_0000, number(0x7f7f_7f7f, 4))
+  audio = samples_of([loud, loud, 0, 0, 0, 0, loud, 0, 0, loud], 3)
+  concat(["BW64", unused, "WAVE", ds64(102, 30, 10), slow_format(24), "data", unused, audio])
+}
+
+fn counts(read: Str, kept: Str, removed: Str, takes: Int) -> CommandResult {
+  CommandResult { stdout: "read: {read}\nkept: {kept}\nremoved: {removed}\ntakes: {takes}\n" }
+}
+
+fn refused(exit_code: u8, message: Str) -> CommandResult {
+  CommandResult { exit_code, stderr: "condense: {message}\n" }
+}
+
+fn result_files() -> List<List<u8>?> { result_names.map(name => read_file_bytes("out/{name}")) }
+
 fn holds_result(minimum: Int, kind: AudioKind = :raw) -> Bool {
   audio = model.condensed(session, minimum)
   files = (read_file_bytes("out/condensed.raw"), read_file_bytes("out/condensed.wav"))
@@ -42,7 +66,11 @@ fn holds_result(minimum: Int, kind: AudioKind = :raw) -> Bool {
   is_right and read_file("out/takes.txt") == model.take_list(session, minimum)
 }
 
-fn result_files() -> List<List<u8>?> { result_names.map(name => read_file_bytes("out/{name}")) }
+fn holds_try(minimum: Int) -> Bool {
+  read_file("out/takes.txt") == model.take_list(session, minimum)
+    and read_file_bytes("out/condensed.raw") is none
+    and read_file_bytes("out/condensed.wav") is none
+}
 
 fn holds_draft() -> Bool {
   result_names.any(name => {
@@ -51,9 +79,7 @@ fn holds_draft() -> Bool {
   })
 }
 
-fn refused(exit_code: u8, message: Str) -> CommandResult {
-  CommandResult { exit_code, stderr: "condense: {message}\n" }
-}
+// ---- Cutting ----
 
 test "it condenses a session, and reports the counts" with scenarios {
   with_tool(() => {
@@ -72,6 +98,78 @@ test "it condenses a session, and reports the counts" with scenarios {
     expect holds_result(3, :wav)
   })
 }
+
+test "the threshold decides what's silent" with scenarios {
+  with_tool(() => {
+    expect run_command("{command(3)} -t -20").stdout.contains("kept: 0 frames")
+    expect run_command("{command(3)} -t -90").stdout.contains("kept: 22 frames")
+  })
+}
+
+test "by default, a silence is cut at two seconds" with scenarios {
+  with_tool(() => {
+    write_file("pauses", model.recording(drawn("#{".".repeat(19)}#{".".repeat(20)}#")))
+    expect run_command("pauses out -r 10").stdout.contains("removed: 20 frames")
+  })
+}
+
+// At the default threshold, 32 is the highest 16-bit level that's silent. The first pause is a
+// frame short of the default minimum, and the second just reaches it.
+test "the defaults at their edges, and then what may be run beside that result" with scenarios {
+  with_tool(() => {
+    levels = concat([samples_of([33], 2), samples_of([32; 19], 2), samples_of([33], 2)])
+    write_file("tape.raw", levels + samples_of([32; 20], 2) + samples_of([33, 33], 2))
+    printed =
+      counts("43 frames (0:00:04.300)", "23 frames (0:00:02.300)", "20 frames (0:00:02.000)", 2)
+    expect run_command("tape.raw out -c 1 -r 10 -j 3 --block-frames 2") == printed
+    expect read_file_bytes("out/condensed.raw") == levels + samples_of([33, 33], 2)
+
+    saved = result_files()
+    for (line, outcome) in [
+      ("tape.raw out -c 1 -r 10 -m 1950ms -j 1 --list-only", printed),
+      ("tape.raw out -c 1 -r 10 -m 1900ms --list-only", refused(2, would_misdescribe)),
+      ("out/condensed.raw out -c 1 -r 10 --wav", refused(2, would_replace)),
+    ] {
+      expect run_command(line) == outcome and result_files() == saved
+    }
+  })
+}
+
+test "a minimum is rounded up to whole frames" with scenarios {
+  with_tool(() => {
+    (hiss, loud) = (0x3a00_0000, 0x3f00_0000)  // These floats are 2^-11 and 0.5.
+    (left, right, both, neither) = ([loud, hiss], [hiss, loud], [loud, loud], [hiss, hiss])
+    frames = [right, neither, neither, left, neither, neither, neither, both, neither, neither]
+    write_file("tape.raw", frames.flat_map(frame => samples_of(frame, 4)))
+    expect run_command("tape.raw out -e f32 -r 10 -m 201ms -j 4 --block-frames 1")
+      == counts("10 frames (0:00:01.000)", "7 frames (0:00:00.700)", "3 frames (0:00:00.300)", 2)
+  })
+}
+
+test "a silent recording that's too short to cut is one take" with scenarios {
+  with_tool(() => {
+    write_file("tape.raw", samples_of([0x20_0000], 4))
+    expect run_command("tape.raw out -e s32 -c 1 -r 10 -m 200ms")
+      == counts("1 frame (0:00:00.100)", "1 frame (0:00:00.100)", "0 frames (0:00:00.000)", 1)
+  })
+}
+
+test "an empty recording has no takes" with scenarios {
+  with_tool(() => {
+    write_file("empty", "")
+    expect run_command("empty out").stdout.ends_with("takes: 0\n")
+    expect read_file("out/condensed.raw") == ""
+    expect read_file("out/takes.txt") == model.take_list([], 1)
+
+    expect run_command("empty out -r 1000 --wav").exit_code == 0
+    expect read_file_bytes("out/condensed.wav") == wav_model.condensed(stereo, [], [])
+
+    nothing = "0 frames (0:00:00.000)"
+    expect run_command("empty out --wav") == counts(nothing, nothing, nothing, 0)
+  })
+}
+
+// ---- Reading a WAV ----
 
 test "a WAV gives what its bare samples do, and keeps only its own fmt chunk" (
   runs: model.Runs,
@@ -97,14 +195,6 @@ test "a WAV gives what its bare samples do, and keeps only its own fmt chunk" (
     expect read_file_bytes("out/condensed.wav")
       == wav_model.condensed(format, model.condensed(loud, minimum), model.takes(loud, minimum))
   })
-}
-
-fn counts(read: Str, kept: Str, removed: Str, takes: Int) -> CommandResult {
-  CommandResult { stdout: "read: {read}\nkept: {kept}\nremoved: {removed}\ntakes: {takes}\n" }
-}
-
-fn samples_of(levels: [Int], bytes: Size) -> List<u8> {
-  levels.flat_map(level => number(level, bytes))
 }
 
 test "a reel with chunks on both sides of its audio, worked by hand" with scenarios {
@@ -148,39 +238,13 @@ test "a 24-bit WAV with no pad byte is read under any name, and so is its result
   })
 }
 
-test "a transfer whose size was left at 0 is refused" with scenarios {
+test "a BW64 file is read in its own format, and so is its result" with scenarios {
   with_tool(() => {
-    audio = samples_of([0, 0, 0, 0, 0x4000_0000, 0x4000_0000], 4)
-    format = chunk("fmt ", plain_format(1, 16, 2, 10))
-    write_file("crashed.wav", riff_file([format, chunk("data", []), audio]))
-    expect run_command("crashed.wav out -m 300ms") == refused(
-      2,
-      "this WAV is damaged: there's no chunk at byte 44, so the size before it may be wrong",
-    )
-  })
-}
-
-// One channel at ten frames a second.
-fn slow_format(bits: Int) -> List<u8> { chunk("fmt ", plain_format(1, bits, 1, 10)) }
-
-// Ten frames of 24 bits. The sizes that its ds64 stands in for are 0x7f7f7f7f.
-fn bw64_reel() -> List<u8> {
-  (loud, unused) = (0x40_0000, number(0x7f7f_7f7f, 4))
-  audio = samples_of([loud, loud, 0, 0, 0, 0, loud, 0, 0, loud], 3)
-  concat(["BW64", unused, "WAVE", ds64(102, 30, 10), slow_format(24), "data", unused, audio])
-}
-
-test "two WAVs that were joined with cat are refused" with scenarios {
-  with_tool(() => {
-    loud = 0x4000
-    first = riff_file([slow_format(16), chunk("data", samples_of([loud, loud, 0, 0, 0, loud], 2))])
-    second = riff_file([slow_format(16), chunk("data", samples_of([loud; 4], 2))])
-    write_file("ab.wav", first + each(second, bw64_reel()))
-    expect run_command("ab.wav out -m 300ms {each("", "--list-only")}") == refused(
-      2,
-      "this WAV is damaged: it looks like WAVs joined together, with the second at byte 56",
-    )
-    expect read_file("out/takes.txt") is none
+    write_file("reel.wav", bw64_reel())
+    expect run_command("reel.wav out -m 300ms -j 4 --block-frames 1")
+      == counts("10 frames (0:00:01.000)", "6 frames (0:00:00.600)", "4 frames (0:00:00.400)", 2)
+    expect run_command("out/condensed.wav again -m 300ms")
+      == counts("6 frames (0:00:00.600)", "6 frames (0:00:00.600)", "0 frames (0:00:00.000)", 1)
   })
 }
 
@@ -194,30 +258,6 @@ test "a WAV's signature means nothing in audio or in a chunk's body" with scenar
   })
 }
 
-test "a BW64 file is read in its own format, and so is its result" with scenarios {
-  with_tool(() => {
-    write_file("reel.wav", bw64_reel())
-    expect run_command("reel.wav out -m 300ms -j 4 --block-frames 1")
-      == counts("10 frames (0:00:01.000)", "6 frames (0:00:00.600)", "4 frames (0:00:00.400)", 2)
-    expect run_command("out/condensed.wav again -m 300ms")
-      == counts("6 frames (0:00:00.600)", "6 frames (0:00:00.600)", "0 frames (0:00:00.000)", 1)
-  })
-}
-
-test "an AIFF or a FLAC file is refused, whatever the options" with scenarios {
-  with_tool(() => {
-    common = concat(["COMM", [0, 0, 0, 18, 0, 1, 0, 0, 0, 3, 0, 16, 0x40, 2], [0; 8]])
-    sound = concat(["SSND", [0, 0, 0, 14], [0; 8], [0x40, 0, 0x40, 0, 0x40, 0]])
-    write_file("reel.aiff", concat(["FORM", [0, 0, 0, 52], "AIFF", common, sound]))
-    write_file("reel.bin", concat(["fLaC", [0, 0, 0, 34, 16, 0, 16], [0; 31]]))
-    (name, format) = each(("reel.aiff", "AIFF"), ("reel.bin", "FLAC"))
-    expect run_command(
-      "{name} out -m 300ms -c 1 -r 10 {each("", "--wav", "--list-only", "-e s32")}"
-    ) == refused(2, "can't read {format} files. Convert this one to a WAV")
-    expect read_file("out/takes.txt") is none
-  })
-}
-
 test "samples that only resemble an AIFF's beginning are raw" with scenarios {
   with_tool(() => {
     write_file("tape.raw", concat(["FORM", [0; 6], "AIFF"]))
@@ -225,6 +265,24 @@ test "samples that only resemble an AIFF's beginning are raw" with scenarios {
       == counts("7 frames (0:00:00.700)", "4 frames (0:00:00.400)", "3 frames (0:00:00.300)", 2)
   })
 }
+
+test "options may repeat a WAV's format, but not disagree with it" with scenarios {
+  with_tool(() => {
+    expect run_command("reel out -m 3ms -e s16 -c 2 -r 1000 --wav").exit_code == 0
+    for (option, name, found) in [
+      ("-e f32", "--encoding", "s16"),
+      ("-c 1", "--channels", "2"),
+      ("-r 48000", "--rate", "1000"),
+    ] {
+      expect run_command("reel out {option}")
+        == refused(2, "{name} disagrees with the WAV, which says {found}")
+    }
+
+    expect holds_result(3, :wav)
+  })
+}
+
+// ---- Writing a WAV ----
 
 test "--wav replaces a raw result with a WAV that can be read again" with scenarios {
   with_tool(() => {
@@ -249,67 +307,6 @@ test "a long fmt chunk is copied whole" with scenarios {
   })
 }
 
-test "options may repeat a WAV's format, but not disagree with it" with scenarios {
-  with_tool(() => {
-    expect run_command("reel out -m 3ms -e s16 -c 2 -r 1000 --wav").exit_code == 0
-    for (option, name, found) in [
-      ("-e f32", "--encoding", "s16"),
-      ("-c 1", "--channels", "2"),
-      ("-r 48000", "--rate", "1000"),
-    ] {
-      expect run_command("reel out {option}")
-        == refused(2, "{name} disagrees with the WAV, which says {found}")
-    }
-
-    expect holds_result(3, :wav)
-  })
-}
-
-test "a WAV that's refused leaves the folder as it was" with scenarios {
-  with_tool(() => {
-    expect run_command(command(3)).exit_code == 0
-    write_file("out/condensed.wav.partial", "left by a crash")
-    write_file("short", riff_file([chunk("fmt ", stereo), chunk("data", "loudloud")])[..48])
-    write_file("bytes", riff_file([chunk("fmt ", plain_format(1, 8, 2, 1000)), chunk("data", [])]))
-    expect run_command("short out")
-      == refused(2, "this WAV is damaged: its data chunk runs past the end of the file")
-    expect run_command("bytes out") == refused(
-      2,
-      "can't use this WAV: its encoding (8 bits, format tag 1) isn't s16, s24, s32 or f32",
-    )
-    expect holds_result(3) and holds_draft()
-  })
-}
-
-test "the threshold decides what's silent" with scenarios {
-  with_tool(() => {
-    expect run_command("{command(3)} -t -20").stdout.contains("kept: 0 frames")
-    expect run_command("{command(3)} -t -90").stdout.contains("kept: 22 frames")
-  })
-}
-
-test "by default, a silence is cut at two seconds" with scenarios {
-  with_tool(() => {
-    write_file("pauses", model.recording(drawn("#{".".repeat(19)}#{".".repeat(20)}#")))
-    expect run_command("pauses out -r 10").stdout.contains("removed: 20 frames")
-  })
-}
-
-test "an empty recording has no takes" with scenarios {
-  with_tool(() => {
-    write_file("empty", "")
-    expect run_command("empty out").stdout.ends_with("takes: 0\n")
-    expect read_file("out/condensed.raw") == ""
-    expect read_file("out/takes.txt") == model.take_list([], 1)
-
-    expect run_command("empty out -r 1000 --wav").exit_code == 0
-    expect read_file_bytes("out/condensed.wav") == wav_model.condensed(stereo, [], [])
-
-    nothing = "0 frames (0:00:00.000)"
-    expect run_command("empty out --wav") == counts(nothing, nothing, nothing, 0)
-  })
-}
-
 test "audio of an odd size is padded with a zero, and not with the silence that was cut"
     with scenarios {
   with_tool(() => {
@@ -317,6 +314,21 @@ test "audio of an odd size is padded with a zero, and not with the silence that 
     expect run_command("odd out -e s24 -c 1 -r 1000 -m 2ms --block-frames 1 --wav").exit_code == 0
     expect read_file_bytes("out/condensed.wav")
       == wav_model.condensed(plain_format(1, 24, 1, 1000), "one", [(0, 0, 1)])
+  })
+}
+
+// ---- Refusals ----
+
+test "an option that's out of range is refused" with scenarios {
+  with_tool(() => {
+    for option in [
+      "-m 0s", "-m -1s", "-t 1", "-c 0", "-r 0", "-j 0", "-j 257", "--block-frames 0",
+    ] {
+      expect run_command("tape out {option}").exit_code == 2
+    }
+
+    expect run_command("tape out -m 1000000h -r 4000000000 -e {each("s16", "s24")}")
+      == refused(2, "--min-silence is too long to count in frames")
   })
 }
 
@@ -330,19 +342,6 @@ test "--wav is refused if a header can't hold the format" with scenarios {
       "--wav needs frames under 64 KiB, and under 4 GiB a second. Check --channels and --rate",
     )
     expect read_file("out/condensed.raw") == ""
-  })
-}
-
-test "an option that's out of range is refused" with scenarios {
-  with_tool(() => {
-    for option in [
-      "-m 0s", "-m -1s", "-t 1", "-c 0", "-r 0", "-j 0", "-j 257", "--block-frames 0",
-    ] {
-      expect run_command("tape out {option}").exit_code == 2
-    }
-
-    expect run_command("tape out -m 1000000h -r 4000000000 -e {each("s16", "s24")}")
-      == refused(2, "--min-silence is too long to count in frames")
   })
 }
 
@@ -376,146 +375,63 @@ test "the recording is never replaced" with scenarios {
   })
 }
 
-test "whatever fails, a take list describes the audio beside it" with scenarios {
+test "an AIFF or a FLAC file is refused, whatever the options" with scenarios {
   with_tool(() => {
-    (old_kind, kind) = (each(AudioKind.all), each(AudioKind.all))
-    expect run_command(command(5, old_kind)).exit_code == 0
-    outcome = simulate(() => run_command(command(3, kind)))
-    if outcome.exit_code == 0 {
-      expect holds_result(3, kind)
-    } else {
-      expect holds_result(5, old_kind)
-        or holds_result(3, kind)
-        or read_file_bytes("out/takes.txt") is none
-      expect run_command(command(3, kind)).exit_code == 0 and holds_result(3, kind)
-    }
-
-    expect read_file_bytes("tape") == model.recording(session)
+    common = concat(["COMM", [0, 0, 0, 18, 0, 1, 0, 0, 0, 3, 0, 16, 0x40, 2], [0; 8]])
+    sound = concat(["SSND", [0, 0, 0, 14], [0; 8], [0x40, 0, 0x40, 0, 0x40, 0]])
+    write_file("reel.aiff", concat(["FORM", [0, 0, 0, 52], "AIFF", common, sound]))
+    write_file("reel.bin", concat(["fLaC", [0, 0, 0, 34, 16, 0, 16], [0; 31]]))
+    (name, format) = each(("reel.aiff", "AIFF"), ("reel.bin", "FLAC"))
+    expect run_command(
+      "{name} out -m 300ms -c 1 -r 10 {each("", "--wav", "--list-only", "-e s32")}"
+    ) == refused(2, "can't read {format} files. Convert this one to a WAV")
+    expect read_file("out/takes.txt") is none
   })
 }
 
-test "whenever a signal comes, it leaves one whole result and no draft" with scenarios {
+test "a transfer whose size was left at 0 is refused" with scenarios {
   with_tool(() => {
-    (old_kind, kind) = (each(AudioKind.all), each(AudioKind.all))
-    expect run_command(command(5, old_kind)).exit_code == 0
-    signal: unix.SignalKind = each(:int, :term, :hup)
-    operation = each(1..=most_operations)
-    running = start_command(command(3, kind))
-    (exit_code, came_early) = sim.pause_at_file_operation(
-      operation,
-      1m,
-      () => running.wait_for_exit(1m),
-      _ => {
-        running.signal(signal)
-        holds_result(5, old_kind)
-          and read_file("out/takes.txt.partial") != model.take_list(session, 3)
-      },
+    audio = samples_of([0, 0, 0, 0, 0x4000_0000, 0x4000_0000], 4)
+    format = chunk("fmt ", plain_format(1, 16, 2, 10))
+    write_file("crashed.wav", riff_file([format, chunk("data", []), audio]))
+    expect run_command("crashed.wav out -m 300ms") == refused(
+      2,
+      "this WAV is damaged: there's no chunk at byte 44, so the size before it may be wrong",
     )
-
-    if operation == most_operations { expect came_early is none }  // So no operation was left out.
-    is_unheard = running.stderr().is_empty()
-    expect exit_code == if is_unheard { 0 } else { Int(signal.exit_code()) }
-    expect not holds_draft()
-    if running.stderr() == "condense: interrupted\n" {
-      expect holds_result(5, old_kind)
-    } else {
-      expect holds_result(3, kind) and came_early != true
-      expect is_unheard or running.stderr().starts_with("condense: the result is saved")
-    }
   })
 }
 
-// Runs a command, and sends it signals 0.3 s apart just before one of its file operations. Says
-// whether it had begun to replace the earlier result by then, or returns none if it had ended.
-fn run_with_signals(line: Str, operation: Int, signals: [unix.SignalKind]) -> Bool? {
-  earlier = read_file("out/takes.txt")
-  running = start_command(line)
-  (_, had_begun) = sim.pause_at_file_operation(
-    operation,
-    2m,
-    () => running.wait_for_exit(5m),
-    _ => {
-      has_begun = read_file("out/takes.txt") != earlier
-      for signal in signals {
-        running.signal(signal)
-        sim.sleep(300ms)
-      }
-
-      has_begun
-    },
-  )
-
-  had_begun
-}
-
-test "a second Ctrl-C, or a QUIT, doesn't stop a result from being replaced" with scenarios {
+test "two WAVs that were joined with cat are refused" with scenarios {
   with_tool(() => {
-    expect run_command(command(5)).exit_code == 0
-    signals: List<unix.SignalKind> = each([:int, :int], [:quit])
-    operation = each(1..=most_operations)
-    has_begun = run_with_signals("{command(3)} --wav", operation, signals)
-    if operation == most_operations { expect has_begun is none }  // So no operation was left out.
-    if has_begun == true { expect holds_result(3, :wav) and not holds_draft() }
-  })
-}
-
-test "two runs into one folder take turns" with scenarios {
-  with_tool(() => check_concurrent(command(3), command(5, each(AudioKind.all))))
-}
-
-test "a recording that's rewritten during the run isn't mixed with the old one" with scenarios {
-  with_tool(() => {
-    // The second is as long as the session, so only its modification time gives it away.
-    other = drawn(each("##.....###.#.....####....##", "##.....###.#.....####."))
-    operation = each(1..=most_operations)
-    (outcome, rewrite) = sim.pause_at_file_operation(
-      operation,
-      1m,
-      () => run_command(command(3)),
-      _ => write_file("tape", model.recording(other)),
+    loud = 0x4000
+    first = riff_file([slow_format(16), chunk("data", samples_of([loud, loud, 0, 0, 0, loud], 2))])
+    second = riff_file([slow_format(16), chunk("data", samples_of([loud; 4], 2))])
+    write_file("ab.wav", first + each(second, bw64_reel()))
+    expect run_command("ab.wav out -m 300ms {each("", "--list-only")}") == refused(
+      2,
+      "this WAV is damaged: it looks like WAVs joined together, with the second at byte 56",
     )
-
-    if operation == most_operations { expect rewrite is none }  // So no operation was left out.
-    if outcome.exit_code == 0 {
-      expect holds_result(3) or read_file_bytes("out/condensed.raw") == model.condensed(other, 3)
-    } else {
-      expect outcome.exit_code == 1 and outcome.stderr.contains("changed")
-      for name in ["condensed.raw", "takes.txt", "condensed.raw.partial", "takes.txt.partial"] {
-        expect read_file_bytes("out/{name}") is none
-      }
-    }
+    expect read_file("out/takes.txt") is none
   })
 }
 
-test "a WAV that's rewritten during the run isn't mixed with the old one" with scenarios {
+test "a WAV that's refused leaves the folder as it was" with scenarios {
   with_tool(() => {
-    // Its chunks are where the reel's are, so it's never taken for a damaged file.
-    (format, other) = (plain_format(1, 32, 1, 1000), model.recording(drawn("#".repeat(22))))
-    rewritten = riff_file([chunk("fmt ", format), chunk("data", other), chunk("note", "loud!")])
-    operation = each(1..=most_operations)
-    (outcome, rewrite) = sim.pause_at_file_operation(
-      operation,
-      1m,
-      () => run_command(command(3, :wav)),
-      _ => write_file("reel", rewritten),
+    expect run_command(command(3)).exit_code == 0
+    write_file("out/condensed.wav.partial", "left by a crash")
+    write_file("short", riff_file([chunk("fmt ", stereo), chunk("data", "loudloud")])[..48])
+    write_file("bytes", riff_file([chunk("fmt ", plain_format(1, 8, 2, 1000)), chunk("data", [])]))
+    expect run_command("short out")
+      == refused(2, "this WAV is damaged: its data chunk runs past the end of the file")
+    expect run_command("bytes out") == refused(
+      2,
+      "can't use this WAV: its encoding (8 bits, format tag 1) isn't s16, s24, s32 or f32",
     )
-
-    if operation == most_operations { expect rewrite is none }  // So no operation was left out.
-    saved = read_file_bytes("out/condensed.wav")
-    if outcome.exit_code == 0 {
-      expect holds_result(3, :wav) or saved == wav_model.condensed(format, other, [(0, 0, 22)])
-    } else {
-      expect outcome.exit_code == 1 and outcome.stderr.contains("changed")
-      expect saved is none and read_file_bytes("out/takes.txt") is none and not holds_draft()
-    }
+    expect holds_result(3) and holds_draft()
   })
 }
 
-fn holds_try(minimum: Int) -> Bool {
-  read_file("out/takes.txt") == model.take_list(session, minimum)
-    and read_file_bytes("out/condensed.raw") is none
-    and read_file_bytes("out/condensed.wav") is none
-}
+// ---- Tries ----
 
 test "a try replaces an earlier one, and writes no audio" with scenarios {
   with_tool(() => {
@@ -625,6 +541,26 @@ test "a try in a folder with a result is refused if its list differs" with scena
   })
 }
 
+// ---- Failing disks, and runs at the same time ----
+
+test "whatever fails, a take list describes the audio beside it" with scenarios {
+  with_tool(() => {
+    (old_kind, kind) = (each(AudioKind.all), each(AudioKind.all))
+    expect run_command(command(5, old_kind)).exit_code == 0
+    outcome = simulate(() => run_command(command(3, kind)))
+    if outcome.exit_code == 0 {
+      expect holds_result(3, kind)
+    } else {
+      expect holds_result(5, old_kind)
+        or holds_result(3, kind)
+        or read_file_bytes("out/takes.txt") is none
+      expect run_command(command(3, kind)).exit_code == 0 and holds_result(3, kind)
+    }
+
+    expect read_file_bytes("tape") == model.recording(session)
+  })
+}
+
 test "whatever fails, a try leaves a result whole" with scenarios {
   with_tool(() => {
     kind = each(AudioKind.all)
@@ -633,6 +569,74 @@ test "whatever fails, a try leaves a result whole" with scenarios {
     outcome = simulate(() => run_command("{command(minimum)} --list-only"))
     expect holds_result(5, kind)
     if minimum == 3 { expect outcome.exit_code != 0 }
+  })
+}
+
+test "two runs into one folder take turns" with scenarios {
+  with_tool(() => check_concurrent(command(3), command(5, each(AudioKind.all))))
+}
+
+test "a try takes turns with another try, or with a full run" with scenarios {
+  with_tool(() => {
+    check_concurrent("{command(3)} --list-only", "{command(5)} {each("", "--list-only")}")
+  })
+}
+
+// ---- Signals and changes partway through a run ----
+
+type Operation = Int where 1 <= it <= most_operations
+
+// Runs a command, and sends it signals 0.3 s apart just before one of its file operations. Says
+// whether it had begun to replace the earlier result by then, or returns none if it had ended.
+fn run_with_signals(line: Str, operation: Int, signals: [unix.SignalKind]) -> Bool? {
+  earlier = read_file("out/takes.txt")
+  running = start_command(line)
+  (_, had_begun) = sim.pause_at_file_operation(
+    operation,
+    2m,
+    () => running.wait_for_exit(5m),
+    _ => {
+      has_begun = read_file("out/takes.txt") != earlier
+      for signal in signals {
+        running.signal(signal)
+        sim.sleep(300ms)
+      }
+
+      has_begun
+    },
+  )
+
+  had_begun
+}
+
+test "whenever a signal comes, it leaves one whole result and no draft" with scenarios {
+  with_tool(() => {
+    (old_kind, kind) = (each(AudioKind.all), each(AudioKind.all))
+    expect run_command(command(5, old_kind)).exit_code == 0
+    signal: unix.SignalKind = each(:int, :term, :hup)
+    operation = each(1..=most_operations)
+    running = start_command(command(3, kind))
+    (exit_code, came_early) = sim.pause_at_file_operation(
+      operation,
+      1m,
+      () => running.wait_for_exit(1m),
+      _ => {
+        running.signal(signal)
+        holds_result(5, old_kind)
+          and read_file("out/takes.txt.partial") != model.take_list(session, 3)
+      },
+    )
+
+    if operation == most_operations { expect came_early is none }  // So no operation was left out.
+    is_unheard = running.stderr().is_empty()
+    expect exit_code == if is_unheard { 0 } else { Int(signal.exit_code()) }
+    expect not holds_draft()
+    if running.stderr() == "condense: interrupted\n" {
+      expect holds_result(5, old_kind)
+    } else {
+      expect holds_result(3, kind) and came_early != true
+      expect is_unheard or running.stderr().starts_with("condense: the result is saved")
+    }
   })
 }
 
@@ -654,7 +658,16 @@ test "whenever a signal comes, a try leaves one whole list and no draft" with sc
   })
 }
 
-type Operation = Int where 1 <= it <= most_operations
+test "a second Ctrl-C, or a QUIT, doesn't stop a result from being replaced" with scenarios {
+  with_tool(() => {
+    expect run_command(command(5)).exit_code == 0
+    signals: List<unix.SignalKind> = each([:int, :int], [:quit])
+    operation = each(1..=most_operations)
+    has_begun = run_with_signals("{command(3)} --wav", operation, signals)
+    if operation == most_operations { expect has_begun is none }  // So no operation was left out.
+    if has_begun == true { expect holds_result(3, :wav) and not holds_draft() }
+  })
+}
 
 test "no signals that can be caught leave less than a whole result" (
   drawn_signals: List<unix.SignalKind>,
@@ -680,49 +693,50 @@ test "no signals that can be caught leave less than a whole result" (
   })
 }
 
-test "a try takes turns with another try, or with a full run" with scenarios {
+test "a recording that's rewritten during the run isn't mixed with the old one" with scenarios {
   with_tool(() => {
-    check_concurrent("{command(3)} --list-only", "{command(5)} {each("", "--list-only")}")
-  })
-}
+    // The second is as long as the session, so only its modification time gives it away.
+    other = drawn(each("##.....###.#.....####....##", "##.....###.#.....####."))
+    operation = each(1..=most_operations)
+    (outcome, rewrite) = sim.pause_at_file_operation(
+      operation,
+      1m,
+      () => run_command(command(3)),
+      _ => write_file("tape", model.recording(other)),
+    )
 
-// At the default threshold, 32 is the highest 16-bit level that's silent. The first pause is a
-// frame short of the default minimum, and the second just reaches it.
-test "the defaults at their edges, and then what may be run beside that result" with scenarios {
-  with_tool(() => {
-    levels = concat([samples_of([33], 2), samples_of([32; 19], 2), samples_of([33], 2)])
-    write_file("tape.raw", levels + samples_of([32; 20], 2) + samples_of([33, 33], 2))
-    printed =
-      counts("43 frames (0:00:04.300)", "23 frames (0:00:02.300)", "20 frames (0:00:02.000)", 2)
-    expect run_command("tape.raw out -c 1 -r 10 -j 3 --block-frames 2") == printed
-    expect read_file_bytes("out/condensed.raw") == levels + samples_of([33, 33], 2)
-
-    saved = result_files()
-    for (line, outcome) in [
-      ("tape.raw out -c 1 -r 10 -m 1950ms -j 1 --list-only", printed),
-      ("tape.raw out -c 1 -r 10 -m 1900ms --list-only", refused(2, would_misdescribe)),
-      ("out/condensed.raw out -c 1 -r 10 --wav", refused(2, would_replace)),
-    ] {
-      expect run_command(line) == outcome and result_files() == saved
+    if operation == most_operations { expect rewrite is none }  // So no operation was left out.
+    if outcome.exit_code == 0 {
+      expect holds_result(3) or read_file_bytes("out/condensed.raw") == model.condensed(other, 3)
+    } else {
+      expect outcome.exit_code == 1 and outcome.stderr.contains("changed")
+      for name in ["condensed.raw", "takes.txt", "condensed.raw.partial", "takes.txt.partial"] {
+        expect read_file_bytes("out/{name}") is none
+      }
     }
   })
 }
 
-test "a minimum is rounded up to whole frames" with scenarios {
+test "a WAV that's rewritten during the run isn't mixed with the old one" with scenarios {
   with_tool(() => {
-    (hiss, loud) = (0x3a00_0000, 0x3f00_0000)  // These floats are 2^-11 and 0.5.
-    (left, right, both, neither) = ([loud, hiss], [hiss, loud], [loud, loud], [hiss, hiss])
-    frames = [right, neither, neither, left, neither, neither, neither, both, neither, neither]
-    write_file("tape.raw", frames.flat_map(frame => samples_of(frame, 4)))
-    expect run_command("tape.raw out -e f32 -r 10 -m 201ms -j 4 --block-frames 1")
-      == counts("10 frames (0:00:01.000)", "7 frames (0:00:00.700)", "3 frames (0:00:00.300)", 2)
-  })
-}
+    // Its chunks are where the reel's are, so it's never taken for a damaged file.
+    (format, other) = (plain_format(1, 32, 1, 1000), model.recording(drawn("#".repeat(22))))
+    rewritten = riff_file([chunk("fmt ", format), chunk("data", other), chunk("note", "loud!")])
+    operation = each(1..=most_operations)
+    (outcome, rewrite) = sim.pause_at_file_operation(
+      operation,
+      1m,
+      () => run_command(command(3, :wav)),
+      _ => write_file("reel", rewritten),
+    )
 
-test "a silent recording that's too short to cut is one take" with scenarios {
-  with_tool(() => {
-    write_file("tape.raw", samples_of([0x20_0000], 4))
-    expect run_command("tape.raw out -e s32 -c 1 -r 10 -m 200ms")
-      == counts("1 frame (0:00:00.100)", "1 frame (0:00:00.100)", "0 frames (0:00:00.000)", 1)
+    if operation == most_operations { expect rewrite is none }  // So no operation was left out.
+    saved = read_file_bytes("out/condensed.wav")
+    if outcome.exit_code == 0 {
+      expect holds_result(3, :wav) or saved == wav_model.condensed(format, other, [(0, 0, 22)])
+    } else {
+      expect outcome.exit_code == 1 and outcome.stderr.contains("changed")
+      expect saved is none and read_file_bytes("out/takes.txt") is none and not holds_draft()
+    }
   })
 }

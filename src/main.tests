@@ -72,7 +72,8 @@ fn holds_try(minimum: Int) -> Bool {
     and read_file_bytes("out/condensed.wav") is none
 }
 
-fn holds_draft() -> Bool {
+// An unfinished file is a draft, or an earlier file that was set aside.
+fn holds_unfinished_file() -> Bool {
   result_names.any(name => {
     read_file_bytes("out/{name}.partial") is not none
       or read_file_bytes("out/{name}.old.partial") is not none
@@ -427,7 +428,7 @@ test "a WAV that's refused leaves the folder as it was" with scenarios {
       2,
       "can't use this WAV: its encoding (8 bits, format tag 1) isn't s16, s24, s32 or f32",
     )
-    expect holds_result(3) and holds_draft()
+    expect holds_result(3) and holds_unfinished_file()
   })
 }
 
@@ -534,10 +535,10 @@ test "a try in a folder with a result is refused if its list differs" with scena
     (old_kind, kind) = (each(AudioKind.all), each(AudioKind.all))
     saved = run_command(command(5, old_kind))
     expect run_command("{command(3, kind)} --list-only") == refused(2, would_misdescribe)
-    expect holds_result(5, old_kind) and not holds_draft()
+    expect holds_result(5, old_kind) and not holds_unfinished_file()
 
     expect run_command("{command(5, kind)} --list-only") == saved
-    expect holds_result(5, old_kind) and not holds_draft()
+    expect holds_result(5, old_kind) and not holds_unfinished_file()
   })
 }
 
@@ -609,7 +610,7 @@ fn run_with_signals(line: Str, operation: Int, signals: [unix.SignalKind]) -> Bo
   had_begun
 }
 
-test "whenever a signal comes, it leaves one whole result and no draft" with scenarios {
+test "whenever a signal comes, it leaves one whole result and nothing else" with scenarios {
   with_tool(() => {
     (old_kind, kind) = (each(AudioKind.all), each(AudioKind.all))
     expect run_command(command(5, old_kind)).exit_code == 0
@@ -630,7 +631,7 @@ test "whenever a signal comes, it leaves one whole result and no draft" with sce
     if operation == most_operations { expect came_early is none }  // So no operation was left out.
     is_unheard = running.stderr().is_empty()
     expect exit_code == if is_unheard { 0 } else { Int(signal.exit_code()) }
-    expect not holds_draft()
+    expect not holds_unfinished_file()
     if running.stderr() == "condense: interrupted\n" {
       expect holds_result(5, old_kind)
     } else {
@@ -640,7 +641,7 @@ test "whenever a signal comes, it leaves one whole result and no draft" with sce
   })
 }
 
-test "whenever a signal comes, a try leaves one whole list and no draft" with scenarios {
+test "whenever a signal comes, a try leaves one whole list and nothing else" with scenarios {
   with_tool(() => {
     expect run_command("{command(5)} --list-only").exit_code == 0
     operation = each(1..=most_operations)
@@ -653,7 +654,7 @@ test "whenever a signal comes, a try leaves one whole list and no draft" with sc
     )
 
     if operation == most_operations { expect sent is none }  // So no operation was left out.
-    expect not holds_draft()
+    expect not holds_unfinished_file()
     expect holds_try(if running.stderr() == "condense: interrupted\n" { 5 } else { 3 })
   })
 }
@@ -665,7 +666,7 @@ test "a second Ctrl-C, or a QUIT, doesn't stop a result from being replaced" wit
     operation = each(1..=most_operations)
     has_begun = run_with_signals("{command(3)} --wav", operation, signals)
     if operation == most_operations { expect has_begun is none }  // So no operation was left out.
-    if has_begun == true { expect holds_result(3, :wav) and not holds_draft() }
+    if has_begun == true { expect holds_result(3, :wav) and not holds_unfinished_file() }
   })
 }
 
@@ -689,7 +690,7 @@ test "no signals that can be caught leave less than a whole result" (
     has_begun = run_with_signals(line, operation, signals)
     is_old = if kind is :try { holds_try(5) } else { holds_result(5, old_kind) }
     is_new = if kind is :full(audio) { holds_result(3, audio) } else { holds_try(3) }
-    expect (is_new and not holds_draft()) or (is_old and has_begun == false)
+    expect (is_new and not holds_unfinished_file()) or (is_old and has_begun == false)
   })
 }
 
@@ -736,7 +737,9 @@ test "a WAV that's rewritten during the run isn't mixed with the old one" with s
       expect holds_result(3, :wav) or saved == wav_model.condensed(format, other, [(0, 0, 22)])
     } else {
       expect outcome.exit_code == 1 and outcome.stderr.contains("changed")
-      expect saved is none and read_file_bytes("out/takes.txt") is none and not holds_draft()
+      expect saved is none
+        and read_file_bytes("out/takes.txt") is none
+        and not holds_unfinished_file()
     }
   })
 }

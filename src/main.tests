@@ -11,7 +11,6 @@ import ./wav_model {
 }
 
 const session = drawn("....##..#...###.....#.")
-const most_operations = 140  // A run on the session makes fewer file operations than this.
 const stereo = plain_format(1, 16, 2, 1000)
 const result_names = ["condensed.raw", "condensed.wav", "takes.txt"]
 
@@ -23,6 +22,10 @@ const would_misdescribe =
 // At this rate a frame lasts a millisecond.
 fn command(minimum: Int, kind: AudioKind = :raw) -> Text {
   "{if kind is :wav { "reel" } else { "tape" }} out -r 1000 -m {minimum}ms -j 2 --block-frames 8"
+}
+
+fn command_for(kind: RunKind, minimum: Int) -> Text {
+  if kind is :full(audio) { command(minimum, audio) } else { "{command(minimum)} --list-only" }
 }
 
 fn with_tool(scene: fn()) {
@@ -70,6 +73,10 @@ fn holds_try(minimum: Int) -> Bool {
   read_file("out/takes.txt") == model.take_list(session, minimum)
     and read_file_bytes("out/condensed.raw") is none
     and read_file_bytes("out/condensed.wav") is none
+}
+
+fn holds_output_of(kind: RunKind, minimum: Int) -> Bool {
+  if kind is :full(audio) { holds_result(minimum, audio) } else { holds_try(minimum) }
 }
 
 // An unfinished file is a draft, or an earlier file that was set aside.
@@ -585,18 +592,74 @@ test "a try takes turns with another try, or with a full run" with scenarios {
 
 // ---- Signals and changes partway through a run ----
 
+const most_operations = 140  // A run on the session makes fewer file operations than this.
+
 type Operation = Int where 1 <= it <= most_operations
 
-// Runs a command, and sends it signals 0.3 s apart just before one of its file operations. Says
-// whether it had begun to replace the earlier result by then, or returns none if it had ended.
-fn run_with_signals(line: Str, operation: Int, signals: [unix.SignalKind]) -> Bool? {
+fn each_operation() -> Operation { each(1..=most_operations) }
+
+// Calls `interrupt` just before one of the run's file operations. Returns what both return, with
+// none for `interrupt` if the run had ended by then.
+fn interrupt_at<A, B>(
+  operation: Operation,
+  run: concurrent fn() -> A,
+  interrupt: concurrent fn() -> B,
+) -> (A, B?) {
+  (ending, found) = sim.pause_at_file_operation(operation, 2m, run, _ => interrupt())
+  if operation == most_operations { expect found is none }  // So no operation was left out.
+  (ending, found)
+}
+
+test "whenever a signal comes, a run or a try leaves one whole result and nothing else"
+    with scenarios {
+  with_tool(() => {
+    (old_kind, kind): (RunKind, RunKind) = if each(true, false) {
+      (:full(each(AudioKind.all)), :full(each(AudioKind.all)))
+    } else {
+      (:try, :try)
+    }
+
+    expect run_command(command_for(old_kind, 5)).exit_code == 0
+    signal: unix.SignalKind = each(:int, :term, :hup)
+    running = start_command(command_for(kind, 3))
+    (exit_code, came_early) = interrupt_at(
+      each_operation(),
+      () => running.wait_for_exit(1m),
+      () => {
+        running.signal(signal)
+        holds_output_of(old_kind, 5)
+          and read_file("out/takes.txt.partial") != model.take_list(session, 3)
+      },
+    )
+
+    is_unheard = running.stderr().is_empty()
+    expect exit_code == if is_unheard { 0 } else { Int(signal.exit_code()) }
+    expect not holds_unfinished_file()
+    if running.stderr() == "condense: interrupted\n" {
+      expect holds_output_of(old_kind, 5)
+    } else {
+      expect holds_output_of(kind, 3) and came_early != true
+      expect is_unheard or running.stderr().starts_with("condense: the result is saved")
+    }
+  })
+}
+
+// Sends signals 0.3 s apart to a run that's to replace an earlier result. They may kill it and
+// leave its drafts, but only if it hasn't begun to replace that.
+fn expect_whole_result(
+  old_kind: RunKind,
+  kind: RunKind,
+  line: Str,
+  operation: Operation,
+  signals: [unix.SignalKind],
+) {
+  expect run_command(command_for(old_kind, 5)).exit_code == 0
   earlier = read_file("out/takes.txt")
   running = start_command(line)
-  (_, had_begun) = sim.pause_at_file_operation(
+  (_, had_begun) = interrupt_at(
     operation,
-    2m,
     () => running.wait_for_exit(5m),
-    _ => {
+    () => {
       has_begun = read_file("out/takes.txt") != earlier
       for signal in signals {
         running.signal(signal)
@@ -607,91 +670,28 @@ fn run_with_signals(line: Str, operation: Int, signals: [unix.SignalKind]) -> Bo
     },
   )
 
-  had_begun
-}
-
-test "whenever a signal comes, it leaves one whole result and nothing else" with scenarios {
-  with_tool(() => {
-    (old_kind, kind) = (each(AudioKind.all), each(AudioKind.all))
-    expect run_command(command(5, old_kind)).exit_code == 0
-    signal: unix.SignalKind = each(:int, :term, :hup)
-    operation = each(1..=most_operations)
-    running = start_command(command(3, kind))
-    (exit_code, came_early) = sim.pause_at_file_operation(
-      operation,
-      1m,
-      () => running.wait_for_exit(1m),
-      _ => {
-        running.signal(signal)
-        holds_result(5, old_kind)
-          and read_file("out/takes.txt.partial") != model.take_list(session, 3)
-      },
-    )
-
-    if operation == most_operations { expect came_early is none }  // So no operation was left out.
-    is_unheard = running.stderr().is_empty()
-    expect exit_code == if is_unheard { 0 } else { Int(signal.exit_code()) }
-    expect not holds_unfinished_file()
-    if running.stderr() == "condense: interrupted\n" {
-      expect holds_result(5, old_kind)
-    } else {
-      expect holds_result(3, kind) and came_early != true
-      expect is_unheard or running.stderr().starts_with("condense: the result is saved")
-    }
-  })
-}
-
-test "whenever a signal comes, a try leaves one whole list and nothing else" with scenarios {
-  with_tool(() => {
-    expect run_command("{command(5)} --list-only").exit_code == 0
-    operation = each(1..=most_operations)
-    running = start_command("{command(3)} --list-only")
-    (_, sent) = sim.pause_at_file_operation(
-      operation,
-      1m,
-      () => running.wait_for_exit(1m),
-      _ => running.signal(:term),
-    )
-
-    if operation == most_operations { expect sent is none }  // So no operation was left out.
-    expect not holds_unfinished_file()
-    expect holds_try(if running.stderr() == "condense: interrupted\n" { 5 } else { 3 })
-  })
+  expect (holds_output_of(kind, 3) and not holds_unfinished_file())
+    or (holds_output_of(old_kind, 5) and had_begun == false)
 }
 
 test "a second Ctrl-C, or a QUIT, doesn't stop a result from being replaced" with scenarios {
   with_tool(() => {
-    expect run_command(command(5)).exit_code == 0
     signals: List<unix.SignalKind> = each([:int, :int], [:quit])
-    operation = each(1..=most_operations)
-    has_begun = run_with_signals("{command(3)} --wav", operation, signals)
-    if operation == most_operations { expect has_begun is none }  // So no operation was left out.
-    if has_begun == true { expect holds_result(3, :wav) and not holds_unfinished_file() }
+    expect_whole_result(:full(:raw), :full(:wav), "{command(3)} --wav", each_operation(), signals)
   })
 }
 
 test "no signals that can be caught leave less than a whole result" (
   drawn_signals: List<unix.SignalKind>,
   operation: Operation,
-  old_kind: AudioKind,
+  old_audio: AudioKind,
   kind: RunKind,
 ) with scenarios {
   // Ctrl-Z only suspends a run. Sending 101 more holds it up past its 30 seconds to stop.
   caught = drawn_signals.filter(signal => signal.can_be_received and signal is not :tstp)
   signals = caught + List.filled(each(0, 101), each(unix.SignalKind.term, :hup))
-  (old_line, line) = if kind is :full(audio) {
-    (command(5, old_kind), command(3, audio))
-  } else {
-    ("{command(5)} --list-only", "{command(3)} --list-only")
-  }
-
-  with_tool(() => {
-    expect run_command(old_line).exit_code == 0
-    has_begun = run_with_signals(line, operation, signals)
-    is_old = if kind is :try { holds_try(5) } else { holds_result(5, old_kind) }
-    is_new = if kind is :full(audio) { holds_result(3, audio) } else { holds_try(3) }
-    expect (is_new and not holds_unfinished_file()) or (is_old and has_begun == false)
-  })
+  old_kind: RunKind = if kind is :try { :try } else { :full(old_audio) }
+  with_tool(() => expect_whole_result(old_kind, kind, command_for(kind, 3), operation, signals))
 }
 
 test "a recording that's rewritten during the run isn't mixed with the old one" with scenarios {

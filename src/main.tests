@@ -694,52 +694,53 @@ test "no signals that can be caught leave less than a whole result" (
   with_tool(() => expect_whole_result(old_kind, kind, command_for(kind, 3), operation, signals))
 }
 
-test "a recording that's rewritten during the run isn't mixed with the old one" with scenarios {
-  with_tool(() => {
-    // The second is as long as the session, so only its modification time gives it away.
-    other = drawn(each("##.....###.#.....####....##", "##.....###.#.....####."))
-    operation = each(1..=most_operations)
-    (outcome, rewrite) = sim.pause_at_file_operation(
-      operation,
-      1m,
-      () => run_command(command(3)),
-      _ => write_file("tape", model.recording(other)),
-    )
+// What a recording is changed to, and the audio and the take list that it then gives.
+data Rewrite { file: List<u8>, audio: List<u8>, list: Text }
 
-    if operation == most_operations { expect rewrite is none }  // So no operation was left out.
-    if outcome.exit_code == 0 {
-      expect holds_result(3) or read_file_bytes("out/condensed.raw") == model.condensed(other, 3)
-    } else {
-      expect outcome.exit_code == 1 and outcome.stderr.contains("changed")
-      for name in ["condensed.raw", "takes.txt", "condensed.raw.partial", "takes.txt.partial"] {
-        expect read_file_bytes("out/{name}") is none
+fn each_rewrite(audio: AudioKind) -> Rewrite {
+  match audio {
+    :raw => {
+      // The second is as long as the session, so only its modification time gives it away.
+      loud = drawn(each("##.....###.#.....####....##", "##.....###.#.....####."))
+      Rewrite {
+        file: model.recording(loud),
+        audio: model.condensed(loud, 3),
+        list: model.take_list(loud, 3),
       }
     }
-  })
+    :wav => {
+      // Its chunks are where the reel's are, so it's never taken for a damaged file.
+      loud = drawn("#".repeat(22))
+      (format, samples) = (plain_format(1, 32, 1, 1000), model.recording(loud))
+      Rewrite {
+        file: riff_file([chunk("fmt ", format), chunk("data", samples), chunk("note", "loud!")]),
+        audio: wav_model.condensed(format, samples, [(0, 0, 22)]),
+        list: model.take_list(loud, 3),
+      }
+    }
+  }
 }
 
-test "a WAV that's rewritten during the run isn't mixed with the old one" with scenarios {
+test "a recording that's rewritten during a run or a try isn't mixed with the old one"
+    with scenarios {
   with_tool(() => {
-    // Its chunks are where the reel's are, so it's never taken for a damaged file.
-    (format, other) = (plain_format(1, 32, 1, 1000), model.recording(drawn("#".repeat(22))))
-    rewritten = riff_file([chunk("fmt ", format), chunk("data", other), chunk("note", "loud!")])
-    operation = each(1..=most_operations)
-    (outcome, rewrite) = sim.pause_at_file_operation(
-      operation,
-      1m,
-      () => run_command(command(3, :wav)),
-      _ => write_file("reel", rewritten),
+    (audio, is_try) = (each(AudioKind.all), each(false, true))
+    rewrite = each_rewrite(audio)
+    (outcome, _) = interrupt_at(
+      each_operation(),
+      () => run_command(command(3, audio) + if is_try { " --list-only" } else { "" }),
+      () => write_file(if audio is :wav { "reel" } else { "tape" }, rewrite.file),
     )
 
-    if operation == most_operations { expect rewrite is none }  // So no operation was left out.
-    saved = read_file_bytes("out/condensed.wav")
     if outcome.exit_code == 0 {
-      expect holds_result(3, :wav) or saved == wav_model.condensed(format, other, [(0, 0, 22)])
+      is_of_old = if is_try { holds_try(3) } else { holds_result(3, audio) }
+      is_of_new = read_file("out/takes.txt") == rewrite.list
+        and read_file_bytes("out/condensed.{audio.name}")
+          == if is_try { none } else { some(rewrite.audio) }
+      expect is_of_old or is_of_new
     } else {
       expect outcome.exit_code == 1 and outcome.stderr.contains("changed")
-      expect saved is none
-        and read_file_bytes("out/takes.txt") is none
-        and not holds_unfinished_file()
+      expect result_files().all(file => file is none) and not holds_unfinished_file()
     }
   })
 }

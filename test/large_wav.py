@@ -1,22 +1,18 @@
 #!/usr/bin/env python3
 """Writes a WAV of over 8 GiB, with takes on both sides of the last frame that can be marked."""
-import os
 import shutil
 import struct
-import subprocess
-import sys
 from pathlib import Path
 
+from program import condense, run, skip
 from wav_files import chunk, format_body, read_result
 
-PROGRAM = os.environ["PROGRAM"]
 LAST_MARKED = 4_294_967_295
 MINIMUM = 1 << 24
 MONO = format_body("s16", 1, 1 << 16)
 
 if shutil.disk_usage(".").free < 20 << 30:
-    Path(os.environ["SKIP_FILE"]).write_text("it needs 20 GiB of free disk")
-    sys.exit(0)
+    skip("it needs 20 GiB of free disk")
 
 # Clicks hold the first take together in a sparse file. Two takes of one frame follow it.
 clicks = [*range(0, LAST_MARKED, MINIMUM), LAST_MARKED - 1]
@@ -31,7 +27,7 @@ with open("tape", "wb") as tape:
         tape.write(b"\x00\x40")
     tape.write(chunk(b"note", b"loud"))
 
-printed = subprocess.check_output([PROGRAM, "tape", "out", "-m", "256s"], text=True)
+printed = condense("tape", "out", "-m", "256s")
 assert printed.startswith(f"read: {frames:,} frames") and printed.endswith("takes: 3\n"), printed
 body, (start, size), markers = read_result("out")
 assert (body, size, markers) == (MONO, 2 * (LAST_MARKED + 2), 2)
@@ -45,4 +41,4 @@ with open("tape", "r+b") as tape:
     tape.write(b"RIFF")
     tape.seek(len(header) - 4)
     tape.write(struct.pack("<I", 2 * frames % (1 << 32)))
-assert subprocess.run([PROGRAM, "tape", "out"]).returncode == 2 and not Path("out").exists()
+assert run("tape", "out").returncode == 2 and not Path("out").exists()

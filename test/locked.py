@@ -1,34 +1,28 @@
 #!/usr/bin/env python3
 """A run that may not replace an earlier file names it, and leaves the folder as it was."""
-import os
 import subprocess
-import sys
 from pathlib import Path
 
-PROGRAM = os.environ["PROGRAM"]
+from program import condense, contents, run, skip
+
 Path("old").write_bytes(b"loud")
 Path("new").write_bytes(b"louder still")
 
 if subprocess.run("chattr +i old && chattr -i old", shell=True).returncode != 0:
-    Path(os.environ["SKIP_FILE"]).write_text("chattr can't lock a file here")
-    sys.exit(0)
-
-
-def contents():
-    return {path.name: path.read_bytes() for path in Path("out").iterdir()}
+    skip("chattr can't lock a file here")
 
 
 def check_locked(flag, locked, named, old_options, options):
     subprocess.run(["rm", "-rf", "out"], check=True)
-    subprocess.run([PROGRAM, "old", "out", *old_options], check=True, capture_output=True)
-    earlier = contents()
+    condense("old", "out", *old_options)
+    earlier = contents("out")
     try:
         subprocess.run(["chattr", "+" + flag, locked], check=True)
-        run = subprocess.run([PROGRAM, "new", "out", *options], capture_output=True, text=True)
+        ended = run("new", "out", *options)
     finally:
         subprocess.run(["chattr", "-" + flag, locked], check=True)
-    assert contents() == earlier, (flag, locked, options, sorted(contents()))
-    assert (run.returncode, run.stderr) == (1, f'condense: "{named}": access is denied\n'), run
+    assert contents("out") == earlier, (flag, locked, options, sorted(contents("out")))
+    assert (ended.returncode, ended.stderr) == (1, f'condense: "{named}": access is denied\n')
 
 
 # With +a, a file can only be added to. A folder takes new files, and lets none be removed.

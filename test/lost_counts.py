@@ -8,13 +8,13 @@ import subprocess
 import time
 from pathlib import Path
 
-PROGRAM = os.environ["PROGRAM"]
+from program import start
+
 Path("tape").write_bytes(b"loud")
 
 
-def start(folder, stdout):
-    command = [PROGRAM, "tape", folder]
-    return subprocess.Popen(command, stdout=stdout, stderr=subprocess.PIPE, text=True)
+def start_printing_to(stdout, folder):
+    return start("tape", folder, stdout=stdout, stderr=subprocess.PIPE)
 
 
 def check_ending(child, folder, code):
@@ -30,13 +30,13 @@ def check_ending(child, folder, code):
 
 def check_full_disk():
     with open("/dev/full", "wb") as full:
-        check_ending(start("full", full), "full", 3)
+        check_ending(start_printing_to(full, "full"), "full", 3)
 
 
 def check_closed_pipe():
     reader, writer = os.pipe()
     os.close(reader)
-    check_ending(start("closed", writer), "closed", 3)
+    check_ending(start_printing_to(writer, "closed"), "closed", 3)
 
 
 def check_signal_while_nobody_reads():
@@ -47,7 +47,7 @@ def check_signal_while_nobody_reads():
             os.write(writer, b"x")
     os.set_blocking(writer, True)
 
-    child = start("unread", writer)
+    child = start_printing_to(writer, "unread")
     while not Path("unread/takes.txt").exists():
         assert child.poll() is None
         time.sleep(0.02)

@@ -5,9 +5,9 @@ import struct
 import subprocess
 import sys
 
+from program import start
 from wav_files import chunk, format_body, read_result
 
-PROGRAM = os.environ["PROGRAM"]
 MIB = 1 << 20
 
 # Four workers' blocks take 2 MiB. Whatever grew with these recordings would take 30 MiB or more.
@@ -35,8 +35,7 @@ def write_wav(format_bytes=16, skipped_bytes=0, empty_chunks=0):
 
 
 def peak_bytes(options, takes):
-    command = [PROGRAM, "tape", "out", "--threads", "4", *options.split()]
-    child = subprocess.Popen(command, stdout=subprocess.PIPE, text=True)
+    child = start("tape", "out", "--threads", 4, *options.split(), stdout=subprocess.PIPE)
     printed = child.stdout.read()
     _, status, usage = os.wait4(child.pid, 0)
     assert status == 0 and printed.endswith(f"takes: {takes}\n"), (options, status, printed)

@@ -5,23 +5,27 @@ import os
 import random
 import shutil
 import struct
-import subprocess
 from pathlib import Path
 
+from program import condense, contents
 from wav_files import chunk, format_body, read_result
 
-PROGRAM = os.environ["PROGRAM"]
 rng = random.Random(1)
 
 
-def condense(*options):
+def run_raw(recording, *options):
+    """Returns the printed counts, and the files that the run left."""
+    printed = condense(recording, "out", *options)
+    return printed, contents("out")
+
+
+def parse(printed, files):
     """Returns the audio, the (source start, output start, frames) of each take, and the counts."""
-    printed = subprocess.check_output([PROGRAM, "tape", "out", *map(str, options)], text=True)
     counts = [int(line.split()[1].replace(",", "")) for line in printed.splitlines()]
-    rows = [line.split() for line in Path("out/takes.txt").read_text().splitlines()[1:]]
+    rows = [line.split() for line in files["takes.txt"].splitlines()[1:]]
     assert [int(row[0]) for row in rows] == list(range(1, len(rows) + 1))
     takes = [tuple(map(int, row[1:4])) for row in rows]
-    return Path("out/condensed.raw").read_bytes(), takes, counts
+    return files["condensed.raw"], takes, counts
 
 
 def encode(level, encoding):
@@ -51,30 +55,21 @@ def plain_version(frames, loud, minimum):
     return b"".join(frames[at] for at in kept), takes, counts
 
 
-def check_as_wav(body, audio, options):
-    """Follows a raw run. A WAV of the same samples gives the same result, and so does --wav."""
-    takes = Path("out/takes.txt").read_bytes()
-    chunks = chunk(b"bext", b"loud!") + chunk(b"fmt ", body)
-    chunks += chunk(b"data", Path("tape").read_bytes()) + chunk(b"LIST", b"INFOloud")
-    Path("reel").write_bytes(chunk(b"RIFF", b"WAVE" + chunks))
-    for arguments in [["reel", "out"], ["tape", "out", "--wav"]]:
-        subprocess.check_output([PROGRAM, *arguments, *map(str, options)])
-        assert sorted(os.listdir("out")) == ["condensed.wav", "takes.txt"]
-        assert Path("out/takes.txt").read_bytes() == takes
-        found, (start, size), _ = read_result("out")
-        assert found == body and Path("out/condensed.wav").read_bytes()[start:][:size] == audio
+def check_as_wav(recording, options, body, raw_files):
+    """The run leaves only a WAV of this format, with a raw run's audio, and that run's list."""
+    condense(recording, "out", *options)
+    files = contents("out")
+    assert sorted(files) == ["condensed.wav", "takes.txt"]
+    assert files["takes.txt"] == raw_files["takes.txt"]
+    found, (start, size), _ = read_result("out")
+    assert found == body and files["condensed.wav"][start:][:size] == raw_files["condensed.raw"]
 
 
-def check_as_try(options):
-    """Follows check_as_wav. A try on either recording gives a full run's list and counts."""
-    options = list(map(str, options))
-    printed = subprocess.check_output([PROGRAM, "tape", "out", *options])
-    for recording in ["tape", "reel"]:
-        command = [PROGRAM, recording, "try", "--list-only", *options]
-        assert subprocess.check_output(command) == printed
-        assert os.listdir("try") == ["takes.txt"]
-        assert Path("try/takes.txt").read_bytes() == Path("out/takes.txt").read_bytes()
-        shutil.rmtree("try")
+def check_as_try(recording, options, printed, raw_files):
+    """A try prints a full run's counts, and leaves only that run's list."""
+    assert condense(recording, "try", "--list-only", *options) == printed
+    assert contents("try") == {"takes.txt": raw_files["takes.txt"]}
+    shutil.rmtree("try")
 
 
 def check_random_session(encoding, channels, minimum):
@@ -83,14 +78,21 @@ def check_random_session(encoding, channels, minimum):
         loud += [True] * rng.choice([0, 1, 2, 150])
         loud += [False] * rng.choice([1, minimum - 1, minimum, minimum + 1, 5 * minimum])
     frames = [random_frame(is_loud, encoding, channels) for is_loud in loud]
-    Path("tape").write_bytes(b"".join(frames))
+    samples, body = b"".join(frames), format_body(encoding, channels, 1000)
+    chunks = chunk(b"bext", b"loud!") + chunk(b"fmt ", body)
+    chunks += chunk(b"data", samples) + chunk(b"LIST", b"INFOloud")
+    Path("tape").write_bytes(samples)
+    Path("reel").write_bytes(chunk(b"RIFF", b"WAVE" + chunks))
     expected = plain_version(frames, loud, minimum)
     for threads, block_frames in [(1, 50_000), (2, 4096), (4, 1), (4, 97), (16, 13), (64, 3)]:
         options = ["-e", encoding, "-c", channels, "-r", 1000, "-m", f"{minimum}ms"]
         options += ["-j", threads, "--block-frames", block_frames]
-        assert condense(*options) == expected, options
-        check_as_wav(format_body(encoding, channels, 1000), expected[0], options)
-        check_as_try(options)
+        printed, files = run_raw("tape", *options)
+        assert parse(printed, files) == expected, options
+        check_as_wav("reel", options, body, files)
+        check_as_wav("tape", [*options, "--wav"], body, files)
+        for recording in ["tape", "reel"]:
+            check_as_try(recording, options, printed, files)
 
 
 def check_hours_of_silence():
@@ -100,7 +102,7 @@ def check_hours_of_silence():
         for silence in [0, pause, hours]:
             tape.seek(4 * silence, os.SEEK_CUR)
             tape.write(music)
-    audio, takes, counts = condense("-m", "1m")
+    audio, takes, counts = parse(*run_raw("tape", "-m", "1m"))
     assert audio == music + bytes(4 * pause) + music + music
     assert takes == [(0, 0, 2000 + pause), (2000 + pause + hours, 2000 + pause, 1000)]
     assert counts == [3000 + pause + hours, 3000 + pause, hours, 2]
@@ -112,7 +114,7 @@ def check_many_syncs():
     frames = len(music) // 4 + 1
     Path("tape").write_bytes((b"loud" + music + gap) * 5)
     for threads in [1, 4]:
-        audio, takes, _ = condense("-j", threads)
+        audio, takes, _ = parse(*run_raw("tape", "-j", threads))
         assert audio == (b"loud" + music) * 5
         assert takes == [(i * (frames + 96_000), i * frames, frames) for i in range(5)]
 

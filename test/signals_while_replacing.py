@@ -1,24 +1,15 @@
 #!/usr/bin/env python3
-"""The built program leaves one whole result, whatever gets in the way of replacing it."""
-import os
+"""A flood of signals while the built program replaces a result still leaves the whole new one."""
 import resource
 import signal
 import subprocess
 from pathlib import Path
 
-PROGRAM = os.environ["PROGRAM"]
+from program import condense, contents, start
+
 resource.setrlimit(resource.RLIMIT_CORE, (0, 0))
 Path("old").write_bytes(b"loud")
 Path("new").write_bytes(b"louder still")
-
-
-def contents(folder):
-    return {path.name: path.read_bytes() for path in Path(folder).iterdir()}
-
-
-def condense(tape, folder, *options):
-    subprocess.run([PROGRAM, tape, folder, *options], check=True, stdout=subprocess.DEVNULL)
-    return contents(folder)
 
 
 def has_list(folder, wanted):
@@ -31,13 +22,15 @@ def has_list(folder, wanted):
 def check_signals(name, old_options, options):
     """Sends the signal over and over, from when the earlier list goes until the run ends."""
     folder = name + "".join(options)
-    earlier = condense("old", folder, *old_options)
-    child = subprocess.Popen([PROGRAM, "new", folder, *options], stdout=subprocess.DEVNULL)
+    condense("old", folder, *old_options)
+    earlier = contents(folder)
+    child = start("new", folder, *options, stdout=subprocess.DEVNULL)
     while child.poll() is None:
         if not has_list(folder, earlier["takes.txt"]):
             child.send_signal(signal.Signals[name])
     assert child.returncode in (0, -signal.Signals[name]), (folder, child.returncode)
-    assert contents(folder) == condense("new", folder + "-unsignaled", *options), folder
+    condense("new", folder + "-unsignaled", *options)
+    assert contents(folder) == contents(folder + "-unsignaled"), folder
 
 
 for name in ["SIGINT", "SIGTERM", "SIGHUP", "SIGQUIT", "SIGUSR1", "SIGALRM"]:

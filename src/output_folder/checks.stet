@@ -37,7 +37,8 @@ fn check_folder(folder: io.Folder, kind: RunKind) -> Ending {
   :replace_earlier
 }
 
-// A pipe or a device only stops a try. A full run removes one as it would earlier audio.
+// A link or a folder stops any run, and a pipe or a device stops a try. A full run leaves those to
+// `create_new`, which refuses one only if the draft would take its permissions.
 fn refuse_non_file(folder: io.Folder, kind: RunKind, audio: AudioKind) {
   name = audio.file.finished
   found = folder.stat(name) else return
